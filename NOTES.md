@@ -1,0 +1,13 @@
+# Notes
+
+## Open questions about the spec
+- **Which keypad is it?** We assume the standard two-set (두벌식) letters: 19 consonants, with ㄲ ㄸ ㅃ ㅆ ㅉ as keys of their own, and 14 vowels, with ㅐ ㅒ ㅔ ㅖ as keys of their own. A phone-style keypad would have to turn its strokes into those letters first.
+- **Does Backspace move a consonant back?** We assume not, as on a PC. 닭 and ㅣ make 달기, and Backspace then leaves 달ㄱ, since 달 has already gone to the firmware as finished text.
+- **Which processor does the printer have?** Stet builds only for 64-bit ones, so the library can't yet run on a 32-bit microcontroller.
+
+## Rules that must always hold
+1. Every letter that I press shows up once, in the order that I pressed it.
+2. Each letter lands in the block where I expect it. Compound vowels and paired finals form as I go, and a vowel after a final takes only its last consonant: 닭 and ㅣ make 달기.
+3. Backspace in an unfinished syllable takes away just the last letter that I pressed.
+4. Print puts exactly what's on the screen onto the label, even midway through a syllable.
+5. No key, in any order, makes the library crash the printer.
