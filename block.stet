@@ -1,0 +1,67 @@
+// The block that's being built, and what the next letter does to it.
+
+import ./letters { Consonant, Final, Letter, Vowel }
+
+pub type Block =
+  | empty
+  | lone_consonant(Consonant)        // ㄱ
+  | lone_vowel(Vowel)                // ㅏ
+  | open(Consonant, Vowel)           // 가
+  | closed(Consonant, Vowel, Final)  // 간
+
+// Returns the character that shows this block.
+pub fn Block.symbol(self) -> Char? {
+  match self {
+    :empty => none
+    :lone_consonant(consonant) => consonant.symbol
+    :lone_vowel(vowel) => vowel.symbol
+    :open(initial, vowel) => letters.syllable(initial, vowel, none)
+    :closed(initial, vowel, final) => letters.syllable(initial, vowel, final)
+  }
+}
+
+// Returns the block that this letter finishes, which may be empty, and the one that's being built.
+pub fn Block.followed_by(self, letter: Letter) -> (Block, Block) {
+  if @extended(letter) is some(longer) { return (:empty, longer) }
+
+  match letter {
+    :consonant(consonant) => (self, :lone_consonant(consonant))
+    :vowel(vowel) => @split_for(vowel)
+  }
+}
+
+// Returns this block with one more letter, if the letter fits in it.
+fn Block.extended(self, letter: Letter) -> Block? {
+  match (self, letter) {
+    (:lone_consonant(initial), :vowel(vowel)) => :open(initial, vowel)
+    (:lone_vowel(vowel), :vowel(next)) => :lone_vowel(try vowel.joined(next))
+    (:open(initial, vowel), :vowel(next)) => :open(initial, try vowel.joined(next))
+    (:open(initial, vowel), :consonant(next)) => :closed(initial, vowel, try Final.of(next))
+    (:closed(initial, vowel, final), :consonant(next)) if final.second is none =>
+      :closed(initial, vowel, try Final.of(final.first, next))
+    else => none
+  }
+}
+
+// Begins a new block with a vowel, which takes this block's last consonant if it has a final.
+fn Block.split_for(self, vowel: Vowel) -> (Block, Block) {
+  :closed(_, _, final) = self else return (self, :lone_vowel(vowel))
+  (@without_last_letter(), :open(final.second else final.first, vowel))
+}
+
+// Returns this block as it was before its last key was pressed.
+pub fn Block.without_last_letter(self) -> Block {
+  match self {
+    :empty | :lone_consonant(_) => :empty
+    :lone_vowel(vowel) => if vowel.parts is some((first, _)) { :lone_vowel(first) } else { :empty }
+    :open(initial, vowel) => if vowel.parts is some((first, _)) {
+      :open(initial, first)
+    } else {
+      :lone_consonant(initial)
+    }
+    :closed(initial, vowel, final) => {
+      if final.second is none { return :open(initial, vowel) }
+      :closed(initial, vowel, Final.of(final.first) else panic("a pair begins with a final"))
+    }
+  }
+}
