@@ -11,3 +11,10 @@
 3. Backspace in an unfinished syllable takes away just the last letter that I pressed.
 4. Print puts exactly what's on the screen onto the label, even midway through a syllable.
 5. No key, in any order, makes the library crash the printer.
+
+## Other rules
+- A letter that can't form a block stands alone, as a compatibility jamo (U+3131 to U+3163), so ㅋㅋ and ㅠㅠ can be typed.
+- Two lone vowels join if they make a compound (ㅗ and ㅏ make ㅘ). Two lone consonants never join, so ㄱ, ㅅ and ㅏ make ㄱ사.
+- A consonant that's typed after a lone vowel begins a new block: ㅏ and ㄱ don't make 가.
+- Pressing a consonant twice doesn't double it, or 먹고 couldn't be typed. A doubled consonant is one letter, so it moves whole (볶 and ㅏ make 보까), and one Backspace removes it.
+- Finished text is never reopened. Backspace deletes it a whole character at a time, and a vowel takes no consonant from it.

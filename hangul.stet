@@ -15,6 +15,14 @@ pub data Update {
   building: Char,
 }
 
+// What a backspace did.
+pub data Undo {
+  // If this is false, nothing was being built, so delete the last character of your own text.
+  took_letter: Bool,
+  // Show this after your text, in place of the last one.
+  building: Char?,
+}
+
 pub type Refusal = not_a_letter
 
 export fn Composer.new() -> Composer { Composer { block: :empty } }
@@ -32,4 +40,20 @@ export fn Composer.press(edit self, key: u32) -> Update fails Refusal {
     finished: finished.symbol(),
     building: building.symbol() else panic("the new letter is in the block"),
   }
+}
+
+// Takes the last letter that was pressed out of the unfinished syllable. Finished text is never
+// changed.
+export fn Composer.backspace(edit self) -> Undo {
+  took_letter = @block is not :empty
+  @block = @block.without_last_letter()
+  Undo { took_letter, building: @building() }
+}
+
+// Ends the unfinished syllable just as it's shown, and returns it to be added to your text. Call
+// this before you print, or add a space, a digit or anything else of your own.
+export fn Composer.finish(edit self) -> Char? {
+  shown = @building()
+  @block = :empty
+  shown
 }

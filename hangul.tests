@@ -7,14 +7,32 @@ fn Screen.press(edit self, key: Char) {
   expect update.building == @composer.building()
 }
 
+fn Screen.backspace(edit self) {
+  undo = @composer.backspace()
+  if not undo.took_letter { _ = @text.pop() }
+  expect undo.building == @composer.building()
+}
+
+fn Screen.finish(edit self) {
+  if @composer.finish() is some(finished) { @text.push_char(finished) }
+}
+
 // Returns the text, with the unfinished block in brackets.
 fn Screen.shown(self) -> Text {
   if @composer.building() is some(building) { "{@text}[{building}]" } else { @text }
 }
 
+// In keys, < stands for Backspace and ! for Print.
 fn typed(keys: Str) -> Text {
   var screen = Screen {}
-  for key in keys.chars { screen.press(key) }
+  for key in keys.chars {
+    match key {
+      '<' => screen.backspace()
+      '!' => screen.finish()
+      else => screen.press(key)
+    }
+  }
+
   screen.shown()
 }
 
@@ -70,4 +88,38 @@ test "a key that isn't a letter changes nothing" {
   key: u32 = each(0, 0x20, 0x3130, 0x3164, 0xD800, 0xFFFF_FFFF, 0x3133, 0x3158, 0xAC00, 0x1100)
   expect screen.composer.press(key) fails :not_a_letter
   expect screen.shown() == "[가]"
+}
+
+test "backspace takes a syllable apart a letter at a time" {
+  for count, expected in ["[괅]", "[괄]", "[과]", "[고]", "[ㄱ]", "", ""] {
+    expect typed("ㄱㅗㅏㄹㄱ" + "<".repeat(count)) == expected
+  }
+
+  expect typed("ㅡㅣ<") == "[ㅡ]"
+}
+
+test "backspace takes all of a letter that has its own key" {
+  expect typed("ㅂㅗㄲ<") == "[보]"
+  expect typed("ㄲ<") == ""
+  expect typed("ㄱㅐ<") == "[ㄱ]"
+}
+
+test "typing goes on after a backspace" {
+  expect typed("ㄷㅏㄹㅁ<ㄱ") == "[닭]"
+  expect typed("ㄱㅗㅏ<ㅣ") == "[괴]"
+  expect typed("ㄷㅏㄹㄱㅣ<") == "달[ㄱ]"
+  expect typed("ㄷㅏㄹㄱㅣ<ㅑㄹ") == "달[걀]"
+}
+
+test "backspace leaves finished text to the caller" {
+  expect typed("ㄷㅏㄹㄱㅣ<<") == "달"
+  expect typed("ㄷㅏㄹㄱㅣ<<<") == ""
+  expect typed("ㄷㅏㄹㄱㅣ<<ㅏ") == "달[ㅏ]"
+}
+
+test "finishing hands over what's shown, once" {
+  expect typed("!") == ""
+  expect typed("ㄱㅣㅁㅊ!") == "김ㅊ"
+  expect typed("ㄷㅏㄹㄱ!!") == "닭"
+  expect typed("ㄷㅏㄹㄱ!ㅣ") == "닭[ㅣ]"
 }
