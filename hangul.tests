@@ -1,3 +1,5 @@
+import ./model { Typist }
+
 // What firmware would keep: the finished text, and a composer for the rest.
 type Screen { text: Text = "", composer: Composer = Composer.new() }
 
@@ -122,4 +124,72 @@ test "finishing hands over what's shown, once" {
   expect typed("ㄱㅣㅁㅊ!") == "김ㅊ"
   expect typed("ㄷㅏㄹㄱ!!") == "닭"
   expect typed("ㄷㅏㄹㄱ!ㅣ") == "닭[ㅣ]"
+}
+
+const letter_keys = "ㄱㄲㄴㄷㄸㄹㅁㅂㅃㅅㅆㅇㅈㅉㅊㅋㅌㅍㅎㅏㅐㅑㅒㅓㅔㅕㅖㅗㅛㅜㅠㅡㅣ".char_list()
+
+type KeyIndex = Int where 0 <= it < 33
+type Step = press(KeyIndex) | backspace | finish
+
+fn take_step(edit screen: Screen, edit typist: Typist, step: Step) {
+  match step {
+    :press(index) => {
+      screen.press(letter_keys[index])
+      typist.press(letter_keys[index])
+    }
+    :backspace => {
+      screen.backspace()
+      typist.backspace()
+    }
+    :finish => {
+      screen.finish()
+      typist.finish()
+    }
+  }
+
+  expect screen.shown() == typist.shown()
+}
+
+// Returns the keys of each block that can be on the screen, including the empty one.
+fn every_block() -> List<List<Char>> {
+  var blocks: List<List<Char>> = [[]]
+  blocks += model.initials + model.vowels
+  for initial in model.initials {
+    for vowel in model.vowels {
+      blocks.push(initial + vowel)
+      for final in model.finals { blocks.push(initial + vowel + final) }
+    }
+  }
+
+  blocks
+}
+
+test "every key does what the model does, in every block" {
+  set_time_limit(120s)
+  var steps: List<Step> = [:backspace, :finish]
+  for index in 0..33 { steps.push(:press(index)) }
+
+  blocks = every_block()
+  expect blocks.size == 1 + 19 + 21 + 11_172
+  for keys in blocks {
+    var start = Screen {}
+    for key in keys { start.press(key) }
+    for step in steps {
+      var screen = copy start, typist = Typist { keys }
+      take_step(edit screen, edit typist, step)
+    }
+  }
+}
+
+test "any run of keys does what the model does" (steps: List<Step>) {
+  var screen = Screen {}, typist = Typist {}
+  for step in steps { take_step(edit screen, edit typist, step) }
+}
+
+test "typing a letter at a time gives the same blocks as seeing them all" (
+  indexes: List<KeyIndex>,
+) {
+  keys = indexes.map(index => letter_keys[index])
+  expected = model.lay_out(keys).map(block => "{block.symbol}").join("")
+  expect typed(keys.map(key => "{key}").join("") + "!") == expected
 }

@@ -1,0 +1,87 @@
+// A slow, plain typist to compare the library with. It shares no code or tables with the library,
+// and it works differently: it sees all of the keys at once, so it never has to move a consonant.
+
+import unicode
+
+// How each part of a block is typed, in the order of Unicode's conjoining jamo.
+pub const initials = spellings("ㄱ ㄲ ㄴ ㄷ ㄸ ㄹ ㅁ ㅂ ㅃ ㅅ ㅆ ㅇ ㅈ ㅉ ㅊ ㅋ ㅌ ㅍ ㅎ")
+
+pub const vowels =
+  spellings("ㅏ ㅐ ㅑ ㅒ ㅓ ㅔ ㅕ ㅖ ㅗ ㅗㅏ ㅗㅐ ㅗㅣ ㅛ ㅜ ㅜㅓ ㅜㅔ ㅜㅣ ㅠ ㅡ ㅡㅣ ㅣ")
+
+pub const finals = spellings(
+  "ㄱ ㄲ ㄱㅅ ㄴ ㄴㅈ ㄴㅎ ㄷ ㄹ ㄹㄱ ㄹㅁ ㄹㅂ ㄹㅅ ㄹㅌ ㄹㅍ ㄹㅎ ㅁ ㅂ ㅂㅅ ㅅ ㅆ ㅇ ㅈ ㅊ ㅋ ㅌ ㅍ ㅎ"
+)
+
+fn spellings(words: Str) -> List<List<Char>> { words.words().map(word => word.char_list()) }
+
+pub data Block { symbol: Char, keys: List<Char> }
+
+// Lays keys out as blocks.
+pub fn lay_out(keys: [Char]) -> List<Block> {
+  var blocks = List<Block>(), at = 0
+  while at < keys.size {
+    block = first_block(keys[at..])
+    at += block.keys.size
+    blocks.push(block)
+  }
+
+  blocks
+}
+
+fn first_block(keys: [Char]) -> Block {
+  if longest(vowels, keys) is some(vowel) {
+    return Block { symbol: char(0x314F + vowel), keys: vowels[vowel] }
+  }
+
+  initial = longest(initials, keys) else panic("a key is a vowel or a consonant")
+  vowel = longest(vowels, keys[1..]) else return Block { symbol: keys[0], keys: [keys[0]] }
+  var jamo = "{char(0x1100 + initial)}{char(0x1161 + vowel)}", size = 1 + vowels[vowel].size
+
+  // The consonant just before the next vowel belongs to that vowel.
+  rest = keys[size..]
+  spare = if rest.find_where(key => key >= 'ㅏ') is some(at) {
+    rest[..max(at - 1, 0)]
+  } else {
+    rest
+  }
+
+  if longest(finals, spare) is some(final) {
+    jamo.push_char(char(0x11A8 + final))
+    size += finals[final].size
+  }
+
+  [symbol] = unicode.nfc(jamo).char_list() else panic("the jamo make one syllable")
+  Block { symbol, keys: copy keys[..size] }
+}
+
+// Returns the position of the longest part that the keys begin with.
+fn longest(parts: [List<Char>], keys: [Char]) -> Int? {
+  // A pair is listed after its first half.
+  parts.find_last_where(part => keys.first_items(part.size) == part)
+}
+
+fn char(code: Int) -> Char { Char.of(u32(code)) else panic("not a character") }
+
+// The finished text, and the keys of the unfinished block.
+pub data Typist { text: Text = "", keys: List<Char> = [] }
+
+pub fn Typist.press(edit self, key: Char) {
+  blocks = lay_out(@keys + [key])
+  for block in blocks[..blocks.size - 1] { @text.push_char(block.symbol) }
+  @keys = blocks[blocks.size - 1].keys
+}
+
+pub fn Typist.backspace(edit self) {
+  if @keys.pop() is none { _ = @text.pop() }
+}
+
+pub fn Typist.finish(edit self) {
+  for block in lay_out(@keys) { @text.push_char(block.symbol) }
+  @keys.clear()
+}
+
+// Returns the text, with the unfinished block in brackets.
+pub fn Typist.shown(self) -> Text {
+  @text + lay_out(@keys).map(block => "[{block.symbol}]").join("")
+}
