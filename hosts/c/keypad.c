@@ -1,0 +1,52 @@
+#include "keypad.h"
+
+#include <stdio.h>
+#include <wchar.h>
+#include "firmware.h"
+
+enum { CTRL_C = 3, CTRL_D = 4, CTRL_U = 21, DELETE = 127 };
+
+// The letters that the standard two-set layout puts on the keys a to z.
+static const wchar_t plain[] = L"ㅁㅠㅊㅇㄷㄹㅎㅗㅑㅓㅏㅣㅡㅜㅐㅔㅂㄱㄴㅅㅕㅍㅈㅌㅛㅋ";
+static const wchar_t shifted[] = L"ㅁㅠㅊㅇㄸㄹㅎㅗㅑㅓㅏㅣㅡㅜㅒㅖㅃㄲㄴㅆㅕㅍㅉㅌㅛㅋ";
+
+// Returns the keypad's key for a character from the terminal, or 0 if it has none.
+static uint32_t key_for(wint_t typed) {
+  if (typed >= 'a' && typed <= 'z') return plain[typed - 'a'];
+  if (typed >= 'A' && typed <= 'Z') return shifted[typed - 'A'];
+  if (typed == '\b' || typed == DELETE) return KEY_BACKSPACE;
+  if (typed == '\n') return KEY_PRINT;
+  if (typed == CTRL_U) return KEY_CLEAR;
+  if (typed >= ' ' && typed <= '~') return typed;
+  if (wcschr(plain, typed) || wcschr(shifted, typed)) return typed;
+  return 0;
+}
+
+// Reads a character of UTF-8. Anything beyond ASCII that isn't three bytes long can't be a letter,
+// and comes back as 0.
+static wint_t read_character(void) {
+  int byte = getchar();
+  if (byte == EOF) return WEOF;
+  if (byte < 0x80) return byte;
+  if (byte < 0xE1 || byte > 0xEF) return 0;
+
+  wint_t character = byte & 0x0F;
+  for (int i = 0; i < 2; i++) {
+    byte = getchar();
+    if ((byte & 0xC0) != 0x80) {
+      ungetc(byte, stdin);
+      return 0;
+    }
+    character = character << 6 | (byte & 0x3F);
+  }
+  return character;
+}
+
+bool keypad_read(uint32_t *key) {
+  do {
+    wint_t typed = read_character();
+    if (typed == WEOF || typed == CTRL_C || typed == CTRL_D) return false;
+    *key = key_for(typed);
+  } while (*key == 0);
+  return true;
+}

@@ -1,0 +1,11 @@
+// A Korean keypad, simulated on standard input.
+#ifndef KEYPAD_H
+#define KEYPAD_H
+
+#include <stdbool.h>
+#include <stdint.h>
+
+// Waits for a key. Returns false when the input ends, or at Ctrl-C or Ctrl-D.
+bool keypad_read(uint32_t *key);
+
+#endif
