@@ -4,7 +4,7 @@
 #include <wchar.h>
 #include "firmware.h"
 
-enum { CTRL_C = 3, CTRL_D = 4, CTRL_U = 21, DELETE = 127 };
+enum { CTRL_C = 3, CTRL_D = 4, CTRL_U = 21, ESCAPE = 27, DELETE = 127 };
 
 // The letters that the standard two-set layout puts on the keys a to z.
 static const wchar_t plain[] = L"ㅁㅠㅊㅇㄷㄹㅎㅗㅑㅓㅏㅣㅡㅜㅐㅔㅂㄱㄴㅅㅕㅍㅈㅌㅛㅋ";
@@ -42,10 +42,23 @@ static wint_t read_character(void) {
   return character;
 }
 
+// A terminal sends an arrow or a function key as Escape and then something like "[A", which would
+// otherwise be typed. An O after Escape is always taken to begin one of those.
+static void skip_escape_sequence(void) {
+  int byte = getchar();
+  if (byte == '[' || byte == 'O') {
+    do byte = getchar();
+    while (byte >= ' ' && byte < '@');
+    if (byte >= '@' && byte <= '~') return;
+  }
+  ungetc(byte, stdin);
+}
+
 bool keypad_read(uint32_t *key) {
   do {
     wint_t typed = read_character();
     if (typed == WEOF || typed == CTRL_C || typed == CTRL_D) return false;
+    if (typed == ESCAPE) skip_escape_sequence();
     *key = key_for(typed);
   } while (*key == 0);
   return true;

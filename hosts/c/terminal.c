@@ -1,10 +1,39 @@
 // Runs the firmware, with standard output in place of the display and the print head.
 #include <stdio.h>
+#include <stdlib.h>
 #include <string.h>
+#include <termios.h>
+#include <unistd.h>
 #include "firmware.h"
 #include "keypad.h"
 
-static bool is_tracing;
+#define CLEAR_SCREEN "\033[H\033[J"
+#define UNDERLINE "\033[4m"
+#define REVERSE "\033[7m"
+#define NORMAL "\033[0m"
+#define SAVE_CURSOR "\0337"
+#define RESTORE_CURSOR "\0338"
+
+static const char legend[] =
+    "  qㅂ wㅈ eㄷ rㄱ tㅅ yㅛ uㅕ iㅑ oㅐ pㅔ     Qㅃ Wㅉ Eㄸ Rㄲ Tㅆ Oㅒ Pㅖ\n"
+    "   aㅁ sㄴ dㅇ fㄹ gㅎ hㅗ jㅓ kㅏ lㅣ\n"
+    "     zㅋ xㅌ cㅊ vㅍ bㅠ nㅜ mㅡ\n\n"
+    "  Enter prints, Backspace undoes, Ctrl-U clears and Ctrl-D quits.\n\n";
+
+// A terminal gets a panel that's redrawn at each key. A pipe gets a line for each label, and a trace
+// adds one for each key.
+static enum { PANEL, LABELS, TRACE } mode;
+
+// The panel keeps the last label in view.
+static uint32_t *last_label;
+static size_t last_label_size, label_count;
+
+static struct termios original_settings;
+
+static void fail(void) {
+  perror("printer");
+  exit(1);
+}
 
 // Everything that the keypad can type is below U+0080, or from U+3131 to U+D7A3.
 static void put_character(uint32_t character) {
@@ -21,8 +50,25 @@ static void put_text(const uint32_t *text, size_t size) {
   for (size_t i = 0; i < size; i++) put_character(text[i]);
 }
 
-void display_show(const uint32_t *text, size_t size, hangul_CharOrNone building) {
-  if (!is_tracing) return;
+static void draw_panel(const uint32_t *text, size_t size, hangul_CharOrNone building) {
+  printf(CLEAR_SCREEN "%s  Display: ", legend);
+  put_text(text, size);
+  if (building.is_some) {
+    fputs(UNDERLINE, stdout);
+    put_character(building.value);
+    fputs(NORMAL, stdout);
+  }
+  fputs(SAVE_CURSOR, stdout);
+  if (label_count > 0) {
+    printf("\n\n  Label %zu: " REVERSE " ", label_count);
+    put_text(last_label, last_label_size);
+    fputs(" " NORMAL, stdout);
+  }
+  fputs(RESTORE_CURSOR, stdout);
+  fflush(stdout);
+}
+
+static void trace_display(const uint32_t *text, size_t size, hangul_CharOrNone building) {
   fputs("display: ", stdout);
   put_text(text, size);
   if (building.is_some) {
@@ -33,27 +79,57 @@ void display_show(const uint32_t *text, size_t size, hangul_CharOrNone building)
   putchar('\n');
 }
 
+void display_show(const uint32_t *text, size_t size, hangul_CharOrNone building) {
+  if (mode == PANEL) draw_panel(text, size, building);
+  if (mode == TRACE) trace_display(text, size, building);
+}
+
 void print_head_print(const uint32_t *text, size_t size) {
-  fputs("label: ", stdout);
-  put_text(text, size);
-  putchar('\n');
+  if (mode == PANEL) {
+    last_label = realloc(last_label, size * sizeof *text);
+    if (!last_label) fail();
+    memcpy(last_label, text, size * sizeof *text);
+    last_label_size = size;
+    label_count++;
+  } else {
+    fputs("label: ", stdout);
+    put_text(text, size);
+    putchar('\n');
+  }
+}
+
+static void close_panel(void) {
+  fputs(CLEAR_SCREEN, stdout);
+  tcsetattr(STDIN_FILENO, TCSANOW, &original_settings);
+}
+
+// Has the terminal pass on each key as it's pressed, including Ctrl-C.
+static void open_panel(void) {
+  if (tcgetattr(STDIN_FILENO, &original_settings) != 0) fail();
+  struct termios settings = original_settings;
+  settings.c_lflag &= ~(ICANON | ECHO | ISIG);
+  settings.c_cc[VMIN] = 1;
+  settings.c_cc[VTIME] = 0;
+  if (tcsetattr(STDIN_FILENO, TCSANOW, &settings) != 0) fail();
+  atexit(close_panel);
 }
 
 int main(int argc, char **argv) {
-  is_tracing = argc == 2 && strcmp(argv[1], "--trace") == 0;
-  if (argc > 1 && !is_tracing) {
+  if (argc == 1) {
+    mode = isatty(STDIN_FILENO) && isatty(STDOUT_FILENO) ? PANEL : LABELS;
+  } else if (argc == 2 && strcmp(argv[1], "--trace") == 0) {
+    mode = TRACE;
+  } else {
     fputs("usage: printer [--trace]\n", stderr);
     return 2;
   }
+  if (mode == PANEL) open_panel();
 
   Firmware firmware;
   firmware_start(&firmware);
   for (uint32_t key; keypad_read(&key);) firmware_key(&firmware, key);
   firmware_stop(&firmware);
 
-  if (ferror(stdin) || fflush(stdout) != 0 || ferror(stdout)) {
-    perror("printer");
-    return 1;
-  }
+  if (ferror(stdin) || fflush(stdout) != 0 || ferror(stdout)) fail();
   return 0;
 }

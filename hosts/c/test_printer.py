@@ -1,8 +1,11 @@
 """Types on the simulated printer, whose path is in PRINTER."""
 
 import os
+import pty
 import random
+import select
 import subprocess
+import termios
 import unicodedata
 import unittest
 
@@ -55,6 +58,30 @@ class PrinterTest(unittest.TestCase):
 
     def test_input_that_has_no_key_is_ignored(self):
         self.assertEqual(labels("r\0\té한😀ㅘ".encode() + b"\xff\xe3\x84k\n\xe3"), ["가"])
+
+    def test_arrows_and_function_keys_type_nothing(self):
+        self.assertEqual(labels("r\x1b[A\x1b[1;5C\x1bOP\x1b[3~\x1bk\n\x1b"), ["가"])
+
+    def test_a_terminal_shows_each_key_at_once_and_is_restored(self):
+        ours, theirs = pty.openpty()
+        settings = termios.tcgetattr(theirs)
+        printer = subprocess.Popen([PRINTER], stdin=theirs, stdout=theirs)
+        self.addCleanup(printer.kill)
+
+        def press(keys, expected):
+            os.write(ours, keys.encode())
+            seen = b""
+            while expected.encode() not in seen:
+                self.assertTrue(select.select([ours], [], [], 30)[0], seen)
+                seen += os.read(ours, 4096)
+
+        press("", "Display: ")
+        press("ekfr", "Display: \x1b[4m닭\x1b[0m")
+        press("l", "Display: 달\x1b[4m기\x1b[0m")
+        press("\r", "Label 1: \x1b[7m 달기 \x1b[0m")
+        os.write(ours, b"\x03")
+        self.assertEqual(printer.wait(timeout=30), 0)
+        self.assertEqual(termios.tcgetattr(theirs), settings)
 
     def test_a_label_is_what_was_on_the_display(self):
         keys = list("rsefaqtRTEdwgkohjnplm 1") + [BACKSPACE] * 4 + [PRINT] * 4 + [CLEAR]
