@@ -1,6 +1,7 @@
 // The block that's being built, and what the next letter does to it.
 
 import ./letters { Consonant, Final, Letter, Vowel }
+import ./spelling
 
 pub type Block =
   | empty
@@ -9,8 +10,22 @@ pub type Block =
   | open(Consonant, Vowel)           // 가
   | closed(Consonant, Vowel, Final)  // 간
 
+// Returns the keys that were pressed to build this block.
+pub spec fn Block.keys(self) -> [Int] {
+  match self {
+    :empty => []
+    :lone_consonant(consonant) => [Int(consonant.symbol)]
+    :lone_vowel(vowel) => vowel.keys()
+    :open(initial, vowel) => [Int(initial.symbol)] + vowel.keys()
+    :closed(initial, vowel, final) => [Int(initial.symbol)] + vowel.keys() + final.keys()
+  }
+}
+
 // Returns the character that shows this block.
 pub fn Block.symbol(self) -> Char? {
+  claim spelling.keys_of(result) == @keys()
+  claim spelling.has_final(result) == (self is :closed(_, _, _))
+
   match self {
     :empty => none
     :lone_consonant(consonant) => consonant.symbol
@@ -22,6 +37,9 @@ pub fn Block.symbol(self) -> Char? {
 
 // Returns the block that this letter finishes, which may be empty, and the one that's being built.
 pub fn Block.followed_by(self, letter: Letter) -> (Block, Block) {
+  proved require if letter is :vowel(vowel) { vowel.parts is none }
+  claim result.0.keys() + result.1.keys() == @keys() + [letter.key()]
+
   if @extended(letter) is some(longer) { return (:empty, longer) }
 
   match letter {
@@ -51,6 +69,8 @@ fn Block.split_for(self, vowel: Vowel) -> (Block, Block) {
 
 // Returns this block as it was before its last key was pressed.
 pub fn Block.without_last_letter(self) -> Block {
+  claim result.keys() == @keys()[..max(@keys().size - 1, 0)]
+
   match self {
     :empty | :lone_consonant(_) => :empty
     :lone_vowel(vowel) => if vowel.parts is some((first, _)) { :lone_vowel(first) } else { :empty }

@@ -3,6 +3,9 @@
 
 import ./block { Block }
 import ./letters { Letter }
+import ./spelling { has_final, is_consonant_key, is_vowel_key, keys_of }
+
+must not panic
 
 // The syllable that's being built. It owns no memory, so there's nothing to free.
 pub type Composer { block: Block }
@@ -33,6 +36,16 @@ export fn Composer.building(self) -> Char? { @block.symbol() }
 // Types a letter, given as its code point, such as 0x3131 for ㄱ. Anything but the keypad's 33
 // letters is refused, and changes nothing.
 export fn Composer.press(edit self, key: u32) -> Update fails Refusal {
+  spec before = keys_of(old @building())
+
+  claim succeeds == (is_consonant_key(key) or is_vowel_key(key))
+  claim if succeeds { @building() == result.building } else { @building() == old @building() }
+
+  // No letter is lost, repeated or moved past another.
+  claim if succeeds {
+    keys_of(result.finished) + keys_of(result.building) == before + [Int(key)]
+  }
+
   letter = Letter.of(key) else fail :not_a_letter
   (finished, building) = @block.followed_by(letter)
   @block = building
@@ -45,6 +58,12 @@ export fn Composer.press(edit self, key: u32) -> Update fails Refusal {
 // Takes the last letter that was pressed out of the unfinished syllable. Finished text is never
 // changed.
 export fn Composer.backspace(edit self) -> Undo {
+  spec before = keys_of(old @building())
+
+  claim result.took_letter == (old @building() is not none)
+  claim result.building == @building()
+  claim keys_of(result.building) == before[..max(before.size - 1, 0)]
+
   took_letter = @block is not :empty
   @block = @block.without_last_letter()
   Undo { took_letter, building: @building() }
@@ -53,6 +72,8 @@ export fn Composer.backspace(edit self) -> Undo {
 // Ends the unfinished syllable just as it's shown, and returns it to be added to your text. Call
 // this before you print, or add a space, a digit or anything else of your own.
 export fn Composer.finish(edit self) -> Char? {
+  claim result == old @building() and @building() is none
+
   shown = @building()
   @block = :empty
   shown

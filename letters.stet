@@ -3,6 +3,8 @@
 // Unicode numbers a syllable by the positions of its initial, vowel and final, so the rows of these
 // tables have to stay in Unicode's order.
 
+import ./spelling
+
 // Each consonant has a key, and can begin a syllable.
 pub table Consonant | symbol: Char {
   g                 | 'ㄱ'
@@ -84,8 +86,29 @@ pub table Final | first: Consonant | second: Consonant? {
 
 pub type Letter = consonant(Consonant) | vowel(Vowel)
 
+pub spec fn Letter.key(self) -> Int {
+  match self {
+    :consonant(consonant) => Int(consonant.symbol)
+    :vowel(vowel) => Int(vowel.symbol)
+  }
+}
+
+pub spec fn Vowel.keys(self) -> [Int] {
+  (first, second) = @parts else return [Int(@symbol)]
+  [Int(first.symbol), Int(second.symbol)]
+}
+
+pub spec fn Final.keys(self) -> [Int] {
+  second = @second else return [Int(@first.symbol)]
+  [Int(@first.symbol), Int(second.symbol)]
+}
+
 // Returns the letter with this code point, if the keypad has a key for it.
 pub fn Letter.of(code: u32) -> Letter? {
+  claim (result is :consonant(_)) == spelling.is_consonant_key(code)
+  claim (result is :vowel(_)) == spelling.is_vowel_key(code)
+  claim if result is some(letter) { letter.key() == code }
+
   for consonant in Consonant.all {
     if Int(consonant.symbol) == code { return :consonant(consonant) }
   }
@@ -113,6 +136,10 @@ const ending_count = 28  // A syllable has one of the 27 finals, or none.
 
 // Returns the precomposed syllable, by the formula in section 3.12 of the Unicode Standard.
 pub fn syllable(initial: Consonant, vowel: Vowel, final: Final?) -> Char {
+  claim spelling.has_final(result) == (final is not none)
+  claim spelling.keys_of(result)
+    == [Int(initial.symbol)] + vowel.keys() + (if final is some(it) { it.keys() } else { [] })
+
   ending = if final is some(it) { Int(it) + 1 } else { 0 }
   code = first_syllable + (Int(initial) * vowel_count + Int(vowel)) * ending_count + ending
   Char.of(u32(code)) else panic("every syllable is a character")

@@ -1,0 +1,110 @@
+// Says which keys type each character, for the library's claims. It works backward from the code
+// points that the caller sees, and has to stay independent of the tables in letters.stet.
+
+pub spec fn is_consonant_key(key: Int) -> Bool {
+  any n in 0..19 { initial_keys(n) == [key] }
+}
+
+pub spec fn is_vowel_key(key: Int) -> Bool {
+  0x314F <= key <= 0x3163 and vowel_keys(key - 0x314F).size == 1
+}
+
+pub spec fn has_final(shown: Char?) -> Bool {
+  shown is some(c) and '가' <= c <= '힣' and (Int(c) - 0xAC00) % 28 != 0
+}
+
+// Returns the keys that type this character, in order.
+pub spec fn keys_of(shown: Char?) -> [Int] {
+  c = shown else return []
+  if 'ㅏ' <= c <= 'ㅣ' { return vowel_keys(Int(c) - 0x314F) }
+  if not ('가' <= c <= '힣') { return [Int(c)] }
+
+  n = Int(c) - 0xAC00
+  initial_keys(n / 588) + vowel_keys(n % 588 / 28) + final_keys(n % 28)
+}
+
+spec fn one(key: Char) -> [Int] { [Int(key)] }
+spec fn two(first: Char, second: Char) -> [Int] { [Int(first), Int(second)] }
+
+spec fn initial_keys(n: Int) -> [Int] {
+  match n {
+    0 => one('ㄱ')
+    1 => one('ㄲ')
+    2 => one('ㄴ')
+    3 => one('ㄷ')
+    4 => one('ㄸ')
+    5 => one('ㄹ')
+    6 => one('ㅁ')
+    7 => one('ㅂ')
+    8 => one('ㅃ')
+    9 => one('ㅅ')
+    10 => one('ㅆ')
+    11 => one('ㅇ')
+    12 => one('ㅈ')
+    13 => one('ㅉ')
+    14 => one('ㅊ')
+    15 => one('ㅋ')
+    16 => one('ㅌ')
+    17 => one('ㅍ')
+    else => one('ㅎ')
+  }
+}
+
+spec fn vowel_keys(n: Int) -> [Int] {
+  match n {
+    0 => one('ㅏ')
+    1 => one('ㅐ')
+    2 => one('ㅑ')
+    3 => one('ㅒ')
+    4 => one('ㅓ')
+    5 => one('ㅔ')
+    6 => one('ㅕ')
+    7 => one('ㅖ')
+    8 => one('ㅗ')
+    9 => two('ㅗ', 'ㅏ')
+    10 => two('ㅗ', 'ㅐ')
+    11 => two('ㅗ', 'ㅣ')
+    12 => one('ㅛ')
+    13 => one('ㅜ')
+    14 => two('ㅜ', 'ㅓ')
+    15 => two('ㅜ', 'ㅔ')
+    16 => two('ㅜ', 'ㅣ')
+    17 => one('ㅠ')
+    18 => one('ㅡ')
+    19 => two('ㅡ', 'ㅣ')
+    else => one('ㅣ')
+  }
+}
+
+spec fn final_keys(n: Int) -> [Int] {
+  match n {
+    0 => []
+    1 => one('ㄱ')
+    2 => one('ㄲ')
+    3 => two('ㄱ', 'ㅅ')
+    4 => one('ㄴ')
+    5 => two('ㄴ', 'ㅈ')
+    6 => two('ㄴ', 'ㅎ')
+    7 => one('ㄷ')
+    8 => one('ㄹ')
+    9 => two('ㄹ', 'ㄱ')
+    10 => two('ㄹ', 'ㅁ')
+    11 => two('ㄹ', 'ㅂ')
+    12 => two('ㄹ', 'ㅅ')
+    13 => two('ㄹ', 'ㅌ')
+    14 => two('ㄹ', 'ㅍ')
+    15 => two('ㄹ', 'ㅎ')
+    16 => one('ㅁ')
+    17 => one('ㅂ')
+    18 => two('ㅂ', 'ㅅ')
+    19 => one('ㅅ')
+    20 => one('ㅆ')
+    21 => one('ㅇ')
+    22 => one('ㅈ')
+    23 => one('ㅊ')
+    24 => one('ㅋ')
+    25 => one('ㅌ')
+    26 => one('ㅍ')
+    else => one('ㅎ')
+  }
+}
