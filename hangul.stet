@@ -3,9 +3,11 @@
 
 import ./block { Block }
 import ./letters { Letter }
-import ./spelling { has_final, is_consonant_key, is_vowel_key, keys_of }
+import ./spelling { has_final, is_block, is_consonant_key, is_vowel_key, keys_of }
 
+// A panic would stop the whole printer.
 must not panic
+must terminate
 
 // The syllable that's being built. It owns no memory, so there's nothing to free.
 pub type Composer { block: Block }
@@ -28,7 +30,11 @@ pub data Undo {
 
 pub type Refusal = not_a_letter
 
-export fn Composer.new() -> Composer { Composer { block: :empty } }
+export fn Composer.new() -> Composer {
+  claim result.building() is none
+
+  Composer { block: :empty }
+}
 
 // Returns the syllable or lone letter that's being built, if there is one.
 export fn Composer.building(self) -> Char? { @block.symbol() }
@@ -44,6 +50,24 @@ export fn Composer.press(edit self, key: u32) -> Update fails Refusal {
   // No letter is lost, repeated or moved past another.
   claim if succeeds {
     keys_of(result.finished) + keys_of(result.building) == before + [Int(key)]
+  }
+
+  // A vowel after a final takes just its last consonant. Any other letter joins the block if some
+  // block is typed that way, and otherwise begins a new one.
+  claim if succeeds {
+    if is_vowel_key(key) and has_final(old @building()) {
+      keys_of(result.building) == [before[before.size - 1], Int(key)]
+    } else if result.finished is not none {
+      result.finished == old @building() and not is_block(before + [Int(key)])
+    }
+  }
+
+  // Whatever the block was, a vowel is never parted from the consonant that was pressed before it.
+  claim if succeeds
+      and is_vowel_key(key)
+      and before.last() is some(last)
+      and is_consonant_key(last) {
+    keys_of(result.building) == [last, Int(key)]
   }
 
   letter = Letter.of(key) else fail :not_a_letter

@@ -23,6 +23,16 @@ pub spec fn keys_of(shown: Char?) -> [Int] {
   initial_keys(n / 588) + vowel_keys(n % 588 / 28) + final_keys(n % 28)
 }
 
+// Says whether these keys type a single character.
+pub spec fn is_block(keys: [Int]) -> Bool {
+  any c: Char { keys_of(c) == keys }
+}
+
+// So a claim about a character's keys says exactly which character it is.
+pub proof fn keys_decide_the_character(a: Char?, b: Char?) {
+  claim if keys_of(a) == keys_of(b) { a == b }
+}
+
 spec fn one(key: Char) -> [Int] { [Int(key)] }
 spec fn two(first: Char, second: Char) -> [Int] { [Int(first), Int(second)] }
 
