@@ -1,19 +1,18 @@
 """Types on the simulated printer, whose path is in PRINTER."""
 
+import itertools
 import os
 import pty
 import random
 import select
 import subprocess
 import termios
-import unicodedata
 import unittest
 
+import model
+from model import BACKSPACE, CLEAR, LETTERS, MARKS, PRINT, SPELLINGS
+
 PRINTER = os.environ["PRINTER"]
-BACKSPACE, PRINT, CLEAR = "\x7f", "\n", "\x15"
-COMPOUND_VOWELS = {
-    "WA": "O-A", "WAE": "O-AE", "OE": "O-I", "WEO": "U-EO", "WE": "U-E", "WI": "U-I", "YI": "EU-I",
-}
 
 
 def run(keys, *options):
@@ -26,17 +25,28 @@ def labels(keys):
     return [line.removeprefix("label: ") for line in run(keys)]
 
 
-def keys_for(syllable):
-    """Spells a syllable by Unicode's own names, such as HANGUL JONGSEONG RIEUL-KIYEOK."""
-    names = [unicodedata.name(jamo).split()[-1] for jamo in unicodedata.normalize("NFD", syllable)]
-    parts = "-".join(COMPOUND_VOWELS.get(name, name) for name in names).split("-")
-    return "".join(unicodedata.lookup("HANGUL LETTER " + part) for part in parts)
-
-
-SPELLINGS = {chr(code): keys_for(chr(code)) for code in range(0xAC00, 0xD7A4)}
+def drawn_keys(count, seed, *, letters, marks, backspaces, prints, clears):
+    """Draws keys at random, with a weight for each kind. Half of the letters are vowels."""
+    kinds = [model.CONSONANTS, model.VOWELS, MARKS, BACKSPACE, PRINT, CLEAR]
+    weights = [letters / 2, letters / 2, marks, backspaces, prints, clears]
+    draw = random.Random(seed)
+    return "".join(draw.choice(kind) for kind in draw.choices(kinds, weights, k=count))
 
 
 class PrinterTest(unittest.TestCase):
+    def assert_follows_the_model(self, keys):
+        """Checks the display after each key, and each label."""
+        lines = iter(run(keys, "--trace"))
+        self.assertEqual(next(lines), "display: ")
+        printer = model.Printer()
+        for count, key in enumerate(keys, 1):
+            label = printer.press(key)
+            wanted = ["label: " + label] if label else []
+            wanted.append("display: " + printer.text + (f"[{printer.building}]" if printer.building else ""))
+            self.assertEqual([next(lines, None) for _ in wanted], wanted,
+                             f"at key {count}, the last of {keys[max(count - 12, 0):count]!r}")
+        self.assertEqual(list(lines), [])
+
     def test_the_display_follows_each_key(self):
         shown = ["", "[ㄱ]", "[가]", "[간]", "가[나]", "가[ㄴ]", "가", "", ""]
         self.assertEqual(run("ㄱㅏㄴㅏ" + BACKSPACE * 4, "--trace"), ["display: " + text for text in shown])
@@ -55,6 +65,9 @@ class PrinterTest(unittest.TestCase):
 
     def test_the_text_stays_until_it_is_cleared(self):
         self.assertEqual(labels("rlacl\n\nwjs\nr" + CLEAR + "\nan\n"), ["김치", "김치", "김치전", "무"])
+
+    def test_ctrl_h_is_backspace_too(self):
+        self.assertEqual(labels("ekfr\b\n"), ["달"])
 
     def test_input_that_has_no_key_is_ignored(self):
         self.assertEqual(labels("r\0\té한😀ㅘ".encode() + b"\xff\xe3\x84k\n\xe3"), ["가"])
@@ -96,6 +109,34 @@ class PrinterTest(unittest.TestCase):
             self.assertTrue(display.startswith("display: "))
             if key == PRINT:
                 self.assertEqual(display, "display: " + shown)
+
+    def test_every_short_run_of_keys_follows_the_model(self):
+        # These letters make a compound vowel and a paired final.
+        keys = ["ㄹ", "ㄱ", "ㅗ", "ㅏ", "1", BACKSPACE, PRINT, CLEAR]
+        for start, length in [("", 5), ("ㅂㅏㅂ 2ㄷㅏ", 4)]:
+            with self.subTest(start=start):
+                runs = itertools.product(keys, repeat=length)
+                self.assert_follows_the_model("".join(start + "".join(each) + CLEAR for each in runs))
+
+    def test_every_key_follows_the_model_in_every_kind_of_block(self):
+        blocks = ["", "ㄱ", "ㅗ", "ㅗㅏ", "ㄱㅗ", "ㄱㅗㅏ", "ㄱㅗㄹ", "ㄱㅗㄲ", "ㄱㅗㅏㄹㄱ"]
+        keys = LETTERS + MARKS + BACKSPACE + PRINT + CLEAR
+        self.assert_follows_the_model(
+            "".join("ㅁㅜ " + block + key + PRINT + CLEAR for block in blocks for key in keys))
+
+    def test_drawn_keys_follow_the_model(self):
+        typists = {
+            "short labels": dict(letters=20, marks=3, backspaces=4, prints=3, clears=1),
+            "many corrections": dict(letters=10, marks=1, backspaces=10, prints=1, clears=0.1),
+            "long labels": dict(letters=400, marks=40, backspaces=100, prints=10, clears=1),
+        }
+        for seed, (name, weights) in enumerate(typists.items()):
+            with self.subTest(name):
+                self.assert_follows_the_model(drawn_keys(30_000, seed, **weights))
+
+    def test_a_long_label_can_be_erased_and_typed_again(self):
+        # The firmware's text outgrows its room several times.
+        self.assert_follows_the_model(("ㄷㅏㄹㄱ" * 300 + PRINT + BACKSPACE * 310 + PRINT) * 2)
 
     def test_every_syllable_can_be_typed_before_every_initial(self):
         followers = "가까나다따라마바빠사싸아자짜차카타파하"

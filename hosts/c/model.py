@@ -1,0 +1,70 @@
+"""A plain model of the whole printer, written from SPEC.md and NOTES.md for the tests to compare with.
+
+It shares no tables with the library, since it spells each block by Unicode's own names.
+"""
+
+import string
+import unicodedata
+
+BACKSPACE, PRINT, CLEAR = "\x7f", "\n", "\x15"
+CONSONANTS = "ㄱㄲㄴㄷㄸㄹㅁㅂㅃㅅㅆㅇㅈㅉㅊㅋㅌㅍㅎ"
+VOWELS = "ㅏㅐㅑㅒㅓㅔㅕㅖㅗㅛㅜㅠㅡㅣ"
+LETTERS = CONSONANTS + VOWELS
+MARKS = " " + string.digits + string.punctuation
+
+COMPOUND_VOWELS = {
+    "WA": "O-A", "WAE": "O-AE", "OE": "O-I", "WEO": "U-EO", "WE": "U-E", "WI": "U-I", "YI": "EU-I",
+}
+
+
+def keys_for(block):
+    """Spells a block by Unicode's own names, such as HANGUL JONGSEONG RIEUL-KIYEOK."""
+    names = [unicodedata.name(jamo).split()[-1] for jamo in unicodedata.normalize("NFD", block)]
+    parts = "-".join(COMPOUND_VOWELS.get(name, name) for name in names).split("-")
+    return "".join(unicodedata.lookup("HANGUL LETTER " + part) for part in parts)
+
+
+SPELLINGS = {chr(code): keys_for(chr(code)) for code in range(0xAC00, 0xD7A4)}
+
+# The block that each run of keys types: nothing, a lone letter or a syllable.
+BLOCKS = {"": ""}
+BLOCKS.update({keys_for(letter): letter for letter in LETTERS + "ㅘㅙㅚㅝㅞㅟㅢ"})
+BLOCKS.update({keys: syllable for syllable, keys in SPELLINGS.items()})
+
+
+class Printer:
+    def __init__(self):
+        self.text = ""  # What's finished.
+        self.keys = ""  # The keys of the unfinished block.
+
+    @property
+    def building(self):
+        return BLOCKS[self.keys]
+
+    def press(self, key):
+        """Returns the label that this key prints, if it prints one."""
+        if key in LETTERS:
+            self.type_letter(key)
+        elif key in MARKS:
+            self.text, self.keys = self.text + self.building + key, ""
+        elif key == BACKSPACE and self.keys:
+            self.keys = self.keys[:-1]
+        elif key == BACKSPACE:
+            self.text = self.text[:-1]
+        elif key == CLEAR:
+            self.text, self.keys = "", ""
+        elif key == PRINT:
+            self.text, self.keys = self.text + self.building, ""
+            return self.text or None
+        else:
+            raise ValueError(f"the keypad has no {key!r}")
+        return None
+
+    def type_letter(self, letter):
+        keys = self.keys + letter
+        if keys not in BLOCKS:
+            # A new block begins at this letter, or at the consonant just before a vowel.
+            start = -2 if letter in VOWELS and keys[-2] in CONSONANTS else -1
+            self.text += BLOCKS[keys[:start]]
+            keys = keys[start:]
+        self.keys = keys
