@@ -4,4 +4,4 @@ set -eu
 
 stet build --lib c --freestanding hangul.stet -o dist/c
 cc -O2 -Wall -Wextra -Werror -Idist/c hosts/c/*.c dist/c/hangul_rt.c dist/c/libhangul.a -o dist/printer
-PRINTER=dist/printer python3 -B hosts/c/test_printer.py
+PRINTER=dist/printer python3 -B -m unittest discover -s hosts/c

@@ -3,6 +3,7 @@
 It shares no tables with the library, since it spells each block by Unicode's own names.
 """
 
+import random
 import string
 import unicodedata
 
@@ -68,3 +69,11 @@ class Printer:
             self.text += BLOCKS[keys[:start]]
             keys = keys[start:]
         self.keys = keys
+
+
+def drawn_keys(count, seed, *, letters, marks, backspaces, prints, clears):
+    """Draws keys at random, with a weight for each kind. Half of the letters are vowels."""
+    kinds = [CONSONANTS, VOWELS, MARKS, BACKSPACE, PRINT, CLEAR]
+    weights = [letters / 2, letters / 2, marks, backspaces, prints, clears]
+    draw = random.Random(seed)
+    return "".join(draw.choice(kind) for kind in draw.choices(kinds, weights, k=count))

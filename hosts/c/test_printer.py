@@ -1,12 +1,9 @@
-"""Types on the simulated printer, whose path is in PRINTER."""
+"""Types on the simulated printer, whose path is in PRINTER, through a pipe."""
 
 import itertools
 import os
-import pty
 import random
-import select
 import subprocess
-import termios
 import unittest
 
 import model
@@ -23,14 +20,6 @@ def run(keys, *options):
 
 def labels(keys):
     return [line.removeprefix("label: ") for line in run(keys)]
-
-
-def drawn_keys(count, seed, *, letters, marks, backspaces, prints, clears):
-    """Draws keys at random, with a weight for each kind. Half of the letters are vowels."""
-    kinds = [model.CONSONANTS, model.VOWELS, MARKS, BACKSPACE, PRINT, CLEAR]
-    weights = [letters / 2, letters / 2, marks, backspaces, prints, clears]
-    draw = random.Random(seed)
-    return "".join(draw.choice(kind) for kind in draw.choices(kinds, weights, k=count))
 
 
 class PrinterTest(unittest.TestCase):
@@ -75,27 +64,6 @@ class PrinterTest(unittest.TestCase):
     def test_arrows_and_function_keys_type_nothing(self):
         self.assertEqual(labels("r\x1b[A\x1b[1;5C\x1bOP\x1b[3~\x1bk\n\x1b"), ["가"])
 
-    def test_a_terminal_shows_each_key_at_once_and_is_restored(self):
-        ours, theirs = pty.openpty()
-        settings = termios.tcgetattr(theirs)
-        printer = subprocess.Popen([PRINTER], stdin=theirs, stdout=theirs)
-        self.addCleanup(printer.kill)
-
-        def press(keys, expected):
-            os.write(ours, keys.encode())
-            seen = b""
-            while expected.encode() not in seen:
-                self.assertTrue(select.select([ours], [], [], 30)[0], seen)
-                seen += os.read(ours, 4096)
-
-        press("", "Display: ")
-        press("ekfr", "Display: \x1b[4m닭\x1b[0m")
-        press("l", "Display: 달\x1b[4m기\x1b[0m")
-        press("\r", "Label 1: \x1b[7m 달기 \x1b[0m")
-        os.write(ours, b"\x03")
-        self.assertEqual(printer.wait(timeout=30), 0)
-        self.assertEqual(termios.tcgetattr(theirs), settings)
-
     def test_a_label_is_what_was_on_the_display(self):
         keys = list("rsefaqtRTEdwgkohjnplm 1") + [BACKSPACE] * 4 + [PRINT] * 4 + [CLEAR]
         pressed = random.Random(1).choices(keys, k=50_000)
@@ -132,7 +100,7 @@ class PrinterTest(unittest.TestCase):
         }
         for seed, (name, weights) in enumerate(typists.items()):
             with self.subTest(name):
-                self.assert_follows_the_model(drawn_keys(30_000, seed, **weights))
+                self.assert_follows_the_model(model.drawn_keys(30_000, seed, **weights))
 
     def test_a_long_label_can_be_erased_and_typed_again(self):
         # The firmware's text outgrows its room several times.

@@ -1,0 +1,109 @@
+"""Types on the simulated printer through a terminal, and checks each panel that it draws."""
+
+import os
+import pty
+import re
+import select
+import subprocess
+import termios
+import unittest
+
+import model
+from model import BACKSPACE, CLEAR, PRINT
+
+PRINTER = os.environ["PRINTER"]
+ENTER, CTRL_C, CTRL_D = "\r", "\x03", "\x04"
+CLEAR_SCREEN, SAVE_CURSOR, RESTORE_CURSOR = "\x1b[H\x1b[J", "\x1b7", "\x1b8"
+UNDERLINE, REVERSE, NORMAL = "\x1b[4m", "\x1b[7m", "\x1b[0m"
+
+
+def panel(text="", building="", label_count=0, label=""):
+    """Returns what should be drawn below the legend."""
+    underlined = UNDERLINE + building + NORMAL if building else ""
+    printed = f"\r\n\r\n  Label {label_count}: {REVERSE} {label} {NORMAL}" if label_count else ""
+    return f"  Display: {text}{underlined}{SAVE_CURSOR}{printed}{RESTORE_CURSOR}"
+
+
+class PanelTest(unittest.TestCase):
+    def setUp(self):
+        self.ours, self.theirs = pty.openpty()
+        self.addCleanup(os.close, self.ours)
+        self.addCleanup(os.close, self.theirs)
+        self.settings = termios.tcgetattr(self.theirs)
+        self.printer = subprocess.Popen([PRINTER], stdin=self.theirs, stdout=self.theirs)
+        self.addCleanup(self.printer.wait)
+        self.addCleanup(self.printer.kill)
+
+        first = self.read_through(RESTORE_CURSOR)
+        self.assertTrue(first.startswith(CLEAR_SCREEN) and first.endswith(panel()), first)
+        self.legend = first.removeprefix(CLEAR_SCREEN).removesuffix(panel())
+
+    def read_through(self, ending):
+        seen = b""
+        while not seen.endswith(ending.encode()):
+            self.assertTrue(select.select([self.ours], [], [], 30)[0], seen)
+            seen += os.read(self.ours, 4096)
+        return seen.decode()
+
+    def press(self, key):
+        """Returns what's drawn below the legend. An echo, or any other stray byte, fails the test."""
+        os.write(self.ours, key.encode())
+        drawn = self.read_through(RESTORE_CURSOR)
+        self.assertTrue(drawn.startswith(CLEAR_SCREEN + self.legend), drawn)
+        return drawn.removeprefix(CLEAR_SCREEN + self.legend)
+
+    def type(self, keys):
+        """Presses one key at a time, and returns the last panel."""
+        return [self.press(key) for key in keys][-1]
+
+    def quit(self, key=CTRL_D):
+        os.write(self.ours, key.encode())
+        self.assertEqual(self.read_through(CLEAR_SCREEN), CLEAR_SCREEN)
+        self.assertEqual(self.printer.wait(timeout=30), 0)
+        self.assertEqual(termios.tcgetattr(self.theirs), self.settings)
+
+    def test_a_terminal_shows_each_key_at_once_and_is_restored(self):
+        self.assertEqual(self.type("ekfr"), panel("", "닭"))
+        self.assertEqual(self.press("l"), panel("달", "기"))
+        self.assertEqual(self.press(ENTER), panel("달기", "", 1, "달기"))
+        self.quit(CTRL_C)
+
+    def test_each_label_replaces_the_last(self):
+        self.assertEqual(self.press(ENTER), panel())
+        self.assertEqual(self.type("rlacl" + ENTER), panel("김치", "", 1, "김치"))
+        self.assertEqual(self.press(ENTER), panel("김치", "", 2, "김치"))
+        self.assertEqual(self.type("wjs"), panel("김치", "전", 2, "김치"))
+        self.assertEqual(self.press(ENTER), panel("김치전", "", 3, "김치전"))
+        self.assertEqual(self.type(CLEAR + ENTER), panel("", "", 3, "김치전"))
+        self.assertEqual(self.type("an" + ENTER), panel("무", "", 4, "무"))
+        self.quit()
+
+    def test_backspace_changes_the_display_and_not_the_printed_label(self):
+        self.type("an" + ENTER + "rhkfr")
+        for building in ["괄", "과", "고", "ㄱ", ""]:
+            self.assertEqual(self.press(BACKSPACE), panel("무", building, 1, "무"))
+        for _ in range(2):
+            self.assertEqual(self.press(BACKSPACE), panel("", "", 1, "무"))
+        self.assertEqual(self.type("ekfr\b" + ENTER), panel("달", "", 2, "달"))
+        self.quit()
+
+    def test_the_legend_shows_what_each_key_types(self):
+        legend = dict(re.findall("([a-zA-Z])([ㄱ-ㅣ])", self.legend))
+        self.assertEqual(sorted(legend.values()), sorted(model.LETTERS))
+        for key, letter in legend.items():
+            self.assertEqual(self.type(CLEAR + key), panel("", letter))
+        self.quit()
+
+    def test_drawn_keys_follow_the_model(self):
+        keys = model.drawn_keys(5_000, 1, letters=60, marks=6, backspaces=20, prints=8, clears=1)
+        printer, label_count, last_label = model.Printer(), 0, ""
+        for count, key in enumerate(keys, 1):
+            if label := printer.press(key):
+                label_count, last_label = label_count + 1, label
+            self.assertEqual(self.press(ENTER if key == PRINT else key),
+                             panel(printer.text, printer.building, label_count, last_label), f"at key {count}")
+        self.quit()
+
+
+if __name__ == "__main__":
+    unittest.main()
