@@ -3,6 +3,7 @@
 import itertools
 import os
 import random
+import string
 import subprocess
 import unittest
 
@@ -60,6 +61,22 @@ class PrinterTest(unittest.TestCase):
 
     def test_input_that_has_no_key_is_ignored(self):
         self.assertEqual(labels("r\0\té한😀ㅘ".encode() + b"\xff\xe3\x84k\n\xe3"), ["가"])
+
+    def test_no_other_character_in_unicode_is_a_key(self):
+        keys = set(LETTERS + MARKS + string.ascii_letters + BACKSPACE + PRINT + CLEAR + "\b\x03\x04")
+        codes = itertools.chain(range(0xD800), range(0xE000, 0x110000))
+        others = "".join(chr(code) for code in codes if chr(code) not in keys)
+        self.assertEqual(run("r" + others + "k", "--trace"), ["display: ", "display: [ㄱ]", "display: [가]"])
+
+    def test_the_printer_still_works_after_any_bytes(self):
+        # Ctrl-C and Ctrl-D are left out, since they quit.
+        pieces = [bytes([byte]) for byte in range(256) if byte not in b"\x03\x04"]
+        pieces += [letter.encode()[:size] for letter in LETTERS for size in (1, 2, 3)]
+        pieces += [b"\x1b", b"\x1b[", b"\x1bO"] * 10
+        noise = b"".join(random.Random(1).choices(pieces, k=500_000))
+        printed = labels(noise + (CLEAR + "rlacl" + PRINT).encode())
+        self.assertLessEqual(set("".join(printed)), set(model.BLOCKS.values()) | set(MARKS))
+        self.assertEqual(printed[-1], "김치")
 
     def test_arrows_and_function_keys_type_nothing(self):
         self.assertEqual(labels("r\x1b[A\x1b[1;5C\x1bOP\x1b[3~\x1bk\n\x1b"), ["가"])
