@@ -47,9 +47,11 @@ static wint_t read_character(void) {
 static void skip_escape_sequence(void) {
   int byte = getchar();
   if (byte == '[' || byte == 'O') {
-    do byte = getchar();
-    while (byte >= ' ' && byte < '@');
+    byte = getchar();
+    if (byte == '[') byte = getchar();  // The Linux console sends F1 as "[[A".
+    while (byte >= ' ' && byte < '@' && byte != '$') byte = getchar();
     if (byte >= '@' && byte <= '~') return;
+    if (byte == '$') return;  // rxvt sends Shift-Delete as "[3$".
   }
   ungetc(byte, stdin);
 }

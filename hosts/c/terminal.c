@@ -103,11 +103,13 @@ static void close_panel(void) {
   tcsetattr(STDIN_FILENO, TCSANOW, &original_settings);
 }
 
-// Has the terminal pass on each key as it's pressed, including Ctrl-C.
+// Has the terminal pass on each key as it's pressed, including Ctrl-C, and Ctrl-S, which would
+// otherwise freeze the display.
 static void open_panel(void) {
   if (tcgetattr(STDIN_FILENO, &original_settings) != 0) fail();
   struct termios settings = original_settings;
   settings.c_lflag &= ~(ICANON | ECHO | ISIG);
+  settings.c_iflag &= ~IXON;
   settings.c_cc[VMIN] = 1;
   settings.c_cc[VTIME] = 0;
   if (tcsetattr(STDIN_FILENO, TCSANOW, &settings) != 0) fail();

@@ -87,6 +87,13 @@ class PanelTest(unittest.TestCase):
         self.assertEqual(self.type("ekfr\b" + ENTER), panel("달", "", 2, "달"))
         self.quit()
 
+    def test_a_control_character_that_has_no_key_is_ignored(self):
+        keys = CTRL_C + CTRL_D + ENTER + PRINT + CLEAR + "\b"
+        for control in [chr(code) for code in range(32) if chr(code) not in keys]:
+            self.type(CLEAR + "r")
+            self.assertEqual(self.press(control + "k"), panel("", "가"), repr(control))
+        self.quit()
+
     def test_the_legend_shows_what_each_key_types(self):
         legend = dict(re.findall("([a-zA-Z])([ㄱ-ㅣ])", self.legend))
         self.assertEqual(sorted(legend.values()), sorted(model.LETTERS))

@@ -81,6 +81,12 @@ class PrinterTest(unittest.TestCase):
     def test_arrows_and_function_keys_type_nothing(self):
         self.assertEqual(labels("r\x1b[A\x1b[1;5C\x1bOP\x1b[3~\x1bk\n\x1b"), ["가"])
 
+    def test_the_linux_consoles_function_keys_type_nothing(self):
+        self.assertEqual(labels("r\x1b[[A\x1b[[Ek\n"), ["가"])
+
+    def test_no_letter_is_lost_after_rxvts_shifted_keys(self):
+        self.assertEqual(labels("r\x1b[3$k\x1b[23$s\n"), ["간"])
+
     def test_a_label_is_what_was_on_the_display(self):
         keys = list("rsefaqtRTEdwgkohjnplm 1") + [BACKSPACE] * 4 + [PRINT] * 4 + [CLEAR]
         pressed = random.Random(1).choices(keys, k=50_000)
