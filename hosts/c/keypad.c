@@ -1,10 +1,13 @@
 #include "keypad.h"
 
+#include <poll.h>
 #include <stdio.h>
+#include <unistd.h>
 #include <wchar.h>
 #include "firmware.h"
 
 enum { CTRL_C = 3, CTRL_D = 4, CTRL_U = 21, ESCAPE = 27, DELETE = 127 };
+enum { ESCAPE_WAIT_MS = 100 };
 
 // The letters that the standard two-set layout puts on the keys a to z.
 static const wchar_t plain[] = L"ㅁㅠㅊㅇㄷㄹㅎㅗㅑㅓㅏㅣㅡㅜㅐㅔㅂㄱㄴㅅㅕㅍㅈㅌㅛㅋ";
@@ -42,8 +45,14 @@ static wint_t read_character(void) {
   return character;
 }
 
+// Says whether someone pressed the Escape key itself, in which case nothing follows it at once.
+static bool is_lone_escape(void) {
+  struct pollfd input = {.fd = STDIN_FILENO, .events = POLLIN};
+  return isatty(STDIN_FILENO) && poll(&input, 1, ESCAPE_WAIT_MS) == 0;
+}
+
 // A terminal sends an arrow or a function key as Escape and then something like "[A", which would
-// otherwise be typed. An O after Escape is always taken to begin one of those.
+// otherwise be typed.
 static void skip_escape_sequence(void) {
   int byte = getchar();
   if (byte == '[' || byte == 'O') {
@@ -56,11 +65,16 @@ static void skip_escape_sequence(void) {
   ungetc(byte, stdin);
 }
 
+void keypad_start(void) {
+  // is_lone_escape wouldn't see bytes that were waiting in a buffer.
+  if (isatty(STDIN_FILENO)) setvbuf(stdin, NULL, _IONBF, 0);
+}
+
 bool keypad_read(uint32_t *key) {
   do {
     wint_t typed = read_character();
     if (typed == WEOF || typed == CTRL_C || typed == CTRL_D) return false;
-    if (typed == ESCAPE) skip_escape_sequence();
+    if (typed == ESCAPE && !is_lone_escape()) skip_escape_sequence();
     *key = key_for(typed);
   } while (*key == 0);
   return true;

@@ -126,6 +126,7 @@ int main(int argc, char **argv) {
     return 2;
   }
   if (mode == PANEL) open_panel();
+  keypad_start();
 
   Firmware firmware;
   firmware_start(&firmware);

@@ -6,6 +6,7 @@ import re
 import select
 import subprocess
 import termios
+import time
 import unittest
 
 import model
@@ -92,6 +93,20 @@ class PanelTest(unittest.TestCase):
         for control in [chr(code) for code in range(32) if chr(code) not in keys]:
             self.type(CLEAR + "r")
             self.assertEqual(self.press(control + "k"), panel("", "가"), repr(control))
+        self.quit()
+
+    def test_an_arrow_types_nothing(self):
+        self.press("r")
+        self.assertEqual(self.press("\x1b[A" + "\x1bOB" + "k"), panel("", "가"))
+        self.quit()
+
+    def test_no_key_is_lost_after_escape_is_pressed_by_itself(self):
+        # These two keys would begin an arrow, if they came at the same moment as the Escape.
+        self.press("d")
+        for key, wanted in [("O", panel("", "얘")), ("[", panel("얘["))]:
+            os.write(self.ours, b"\x1b")
+            time.sleep(1)
+            self.assertEqual(self.press(key), wanted)
         self.quit()
 
     def test_the_legend_shows_what_each_key_types(self):
