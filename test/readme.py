@@ -1,0 +1,61 @@
+#!/usr/bin/env python3
+"""Runs README.md's commands and examples just as they're written, in a copy of the package."""
+
+import re
+import shutil
+import subprocess
+import tempfile
+import unittest
+from pathlib import Path
+
+README = Path("README.md").read_text(encoding="utf-8")
+[COMMANDS] = re.findall(r"^```sh\n(.*?)^```", README, re.DOTALL | re.MULTILINE)
+[C_EXAMPLE] = re.findall(r"^```c\n(.*?)^```", README, re.DOTALL | re.MULTILINE)
+
+
+class ReadmeTest(unittest.TestCase):
+    @classmethod
+    def setUpClass(cls):
+        cls.folder = Path(tempfile.mkdtemp())
+        cls.addClassCleanup(shutil.rmtree, cls.folder)
+        left_out = shutil.ignore_patterns(".git", "dist", "out", "tmp")
+        shutil.copytree(".", cls.folder, ignore=left_out, dirs_exist_ok=True)
+
+        release, cls.compile, cls.print_label, cls.trace = COMMANDS.splitlines()
+        cls.shell(release)
+        cls.shell(cls.compile)
+
+    @classmethod
+    def shell(cls, command, typed=""):
+        done = subprocess.run(command, shell=True, cwd=cls.folder, input=typed, stdout=subprocess.PIPE,
+                              encoding="utf-8", check=True, timeout=600)
+        return done.stdout.splitlines()
+
+    def test_the_first_command_prints_the_label_in_its_comment(self):
+        self.assertEqual(self.shell(self.print_label), [self.print_label.split("# ")[1]])
+
+    def test_the_second_command_shows_the_display_after_each_key(self):
+        self.assertEqual(self.shell(self.trace), [
+            "display: ", "display: [ㄷ]", "display: [다]", "display: [달]", "display: [닭]", "display: 달[기]",
+            "label: 달기", "display: 달기",
+        ])
+
+    def test_each_row_of_keys_gives_what_the_table_says(self):
+        rows = re.findall(r"^\| ([ㄱ-ㅣ].*)\|(.*)\|(.*)\|$", README, re.MULTILINE)
+        self.assertTrue(rows)
+        for keys, finished, building in rows:
+            lines = self.shell("out/printer --trace", keys.replace("Backspace", "\b").replace(" ", ""))
+            self.assertEqual(lines[-1], f"display: {finished.strip()}[{building.strip()}]")
+
+    def test_the_c_example_prints_what_its_comments_say(self):
+        (self.folder / "example.c").write_text(C_EXAMPLE, encoding="utf-8")
+        command = self.compile.replace("hosts/c/*.c", "example.c").replace("out/printer", "out/example")
+        self.shell(command + " -Wall -Wextra -Werror")
+
+        printed = self.shell("out/example")
+        self.assertEqual(printed, ["U+B2EC", "U+AE30"])
+        self.assertEqual(re.findall(r"// (U\+\w+), (.)", C_EXAMPLE), list(zip(printed, "달기")))
+
+
+if __name__ == "__main__":
+    unittest.main()
