@@ -9,6 +9,8 @@ pub spec fn is_vowel_key(key: Int) -> Bool {
   0x314F <= key <= 0x3163 and vowel_keys(key - 0x314F).size == 1
 }
 
+pub spec fn is_syllable(c: Char) -> Bool { '가' <= c <= '힣' }
+
 pub spec fn has_final(shown: Char?) -> Bool {
   shown is some(c) and '가' <= c <= '힣' and (Int(c) - 0xAC00) % 28 != 0
 }
@@ -31,6 +33,40 @@ pub spec fn is_block(keys: [Int]) -> Bool {
 // So a claim about a character's keys says exactly which character it is.
 pub proof fn keys_decide_the_character(a: Char?, b: Char?) {
   claim if keys_of(a) == keys_of(b) { a == b }
+}
+
+// On the way to a syllable, the keys so far always type a block.
+pub proof fn each_start_is_a_block(syllable: Char, count: Int) {
+  require is_syllable(syllable) and 2 <= count <= keys_of(syllable).size
+  claim is_block(keys_of(syllable)[..count])
+  decreases keys_of(syllable).size
+
+  keys = keys_of(syllable)
+  if count == keys.size { return }
+  prove keys_of(one_key_short(syllable)) == keys[..keys.size - 1]
+  each_start_is_a_block(one_key_short(syllable), count)
+}
+
+// Returns the syllable that's on the screen before the last of this one's three to five keys.
+spec fn one_key_short(syllable: Char) -> Char {
+  n = Int(syllable) - 0xAC00
+  steps_back = if n % 28 == 0 {
+    28 * match n % 588 / 28 {
+      10 | 15 => 2
+      11 | 16 => 3
+      else => 1
+    }
+  } else {
+    match n % 28 {
+      3 => 2
+      5 | 6 => n % 28 - 4
+      9..=15 => n % 28 - 8
+      18 => 1
+      else => n % 28
+    }
+  }
+
+  Char.of(u32.wrap(Int(syllable) - steps_back)) else syllable
 }
 
 spec fn one(key: Char) -> [Int] { [Int(key)] }

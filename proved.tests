@@ -1,0 +1,17 @@
+// The laws are proved, so these only show that their conditions can be met.
+
+fn codes(keys: Str) -> List<u32> { keys.char_list().map(key => u32(Int(key))) }
+
+test "a syllable leaves the one before it as it was" {
+  var composer = Composer.new()
+  expect type_syllable(edit composer, '달', codes("ㄷㅏㄹ")) == []
+  expect type_syllable(edit composer, '괅', codes("ㄱㅗㅏㄹㄱ")) == ['달']
+  expect composer.building() == '괅'
+}
+
+test "one backspace undoes a letter that joined the block" {
+  var composer = Composer.new()
+  _ = type_syllable(edit composer, '달', codes("ㄷㅏㄹ"))
+  expect press_then_backspace(edit composer, u32(Int('ㄱ')))
+  expect composer.building() == '달'
+}
