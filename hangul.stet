@@ -3,7 +3,7 @@
 
 import ./block { Block }
 import ./letters { Letter }
-import ./spelling { has_final, is_block, is_consonant_key, is_vowel_key, keys_of }
+import ./spelling { has_final, is_block, is_consonant_key, is_hangul, is_vowel_key, keys_of }
 
 // A panic would stop the whole printer.
 must not panic
@@ -37,7 +37,13 @@ export fn Composer.new() -> Composer {
 }
 
 // Returns the syllable or lone letter that's being built, if there is one.
-export fn Composer.building(self) -> Char? { @block.symbol() }
+export fn Composer.building(self) -> Char? {
+  // The other claims see the composer through this function, so it mustn't hide a letter.
+  claim keys_of(result) == @block.keys()
+  claim if result is some(shown) { is_hangul(shown) }
+
+  @block.symbol()
+}
 
 // Types a letter, given as its code point, such as 0x3131 for ㄱ. Anything but the keypad's 33
 // letters is refused, and changes nothing.
@@ -69,6 +75,9 @@ export fn Composer.press(edit self, key: u32) -> Update fails Refusal {
       and is_consonant_key(last) {
     keys_of(result.building) == [last, Int(key)]
   }
+
+  // Nothing but Hangul reaches the label.
+  claim if succeeds and result.finished is some(finished) { is_hangul(finished) }
 
   letter = Letter.of(key) else fail :not_a_letter
   (finished, building) = @block.followed_by(letter)

@@ -11,6 +11,11 @@ pub spec fn is_vowel_key(key: Int) -> Bool {
 
 pub spec fn is_syllable(c: Char) -> Bool { '가' <= c <= '힣' }
 
+// Says whether this is a whole syllable, or a consonant or a vowel that can stand alone.
+pub spec fn is_hangul(c: Char) -> Bool {
+  is_syllable(c) or is_consonant_key(Int(c)) or 'ㅏ' <= c <= 'ㅣ'
+}
+
 pub spec fn has_final(shown: Char?) -> Bool {
   shown is some(c) and '가' <= c <= '힣' and (Int(c) - 0xAC00) % 28 != 0
 }
