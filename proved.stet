@@ -6,6 +6,9 @@ import ./spelling {
   is_consonant_key, is_syllable, is_vowel_key, keys_decide_the_character, keys_of,
 }
 
+// Otherwise a law could hold by panicking.
+must not panic
+
 // A wrong letter that joined the block is undone by one Backspace.
 pub fn press_then_backspace(edit composer: Composer, key: u32) -> Bool {
   claim result
