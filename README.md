@@ -62,8 +62,20 @@ These hold for every key, whatever was typed before. They're stated on the expor
 - A vowel after a final takes just its last consonant. Any other letter joins the block if some block is typed that way, and otherwise the block is finished as it stood.
 - `backspace` takes just the last letter of an unfinished syllable, and says when there was none.
 - `finish` returns exactly the syllable that was last reported, and leaves nothing behind.
+- Only Hangul comes out: a whole syllable, or a lone consonant or vowel.
 - No call panics or runs forever, given a composer that `new` made and that one thread uses at a time.
 
+Two more, in proved.stet, are about several keys:
+
+- Typing the keys of any syllable, after anything at all, builds that syllable and finishes just what was shown before it.
+- If a letter finished nothing, one `backspace` brings back exactly what was shown before it.
+
+The proofs are about the Stet source, and stop at the exports. They don't cover the compiler, the C that it generates, or what the firmware does with the answers.
+
 ## What's only tested
-- That the proofs' spellings are really Korean's. Every key is tried in each of the 11,213 states against a separate model, and all 11,172 syllables are typed from C, spelled by their names in Unicode's database.
-- All of the C in hosts/c/, so also that the printed label matches the display. test/hosts.sh builds the printer and types on it, through a pipe and a terminal. It needs `cc` and `python3`.
+`stet test --scripts` runs all of these. It needs `python3`, `size`, and a `cc` that has the address and undefined-behavior sanitizers.
+
+- **That the proofs' spellings are really Korean's.** Every key is tried in each of the 11,213 states against a separate model, and all 11,172 syllables are typed from C, spelled by their names in Unicode's database.
+- **All of the C in hosts/c/,** so also that the display keeps every letter and that the label matches it. test/hosts.sh types on the printer through a pipe and a terminal, and after each key compares the display and any label with hosts/c/model.py. It also feeds it random bytes and input that has no key, and then does it all again under the sanitizers. The terminal's bytes are compared, and not how a screen draws them. Running out of memory isn't tested.
+- **The four bytes, the code's size, and doing without a heap or a C library.** test/bare.sh links and runs a caller that has neither, and allows the library 7 KB. It's skipped unless the machine is x86-64 Linux.
+- **This page's commands, its first table and its C example.** test/readme.py runs them as they're written here.
