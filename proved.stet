@@ -29,11 +29,12 @@ pub fn type_syllable(edit composer: Composer, syllable: Char, keys: [u32]) -> Li
   claim succeeds and composer.building() == syllable
   claim succeeds and result == if (old composer).building() is some(shown) { [shown] } else { [] }
 
-  text = begin_syllable(edit composer, keys[0], keys[1])
+  var text = begin_syllable(edit composer, keys[0], keys[1])
   for at in 2..keys.size {
     invariant keys_of(composer.building()) == keys_of(syllable)[..at]
 
-    continue_syllable(edit composer, syllable, at, keys[at])
+    finished = continue_syllable(edit composer, syllable, at, keys[at])
+    if finished is some(it) { text.push(it) }
   }
 
   proof keys_decide_the_character(composer.building(), syllable)
@@ -54,15 +55,15 @@ fn begin_syllable(edit composer: Composer, consonant: u32, vowel: u32) -> List<C
   text
 }
 
-fn continue_syllable(edit composer: Composer, syllable: Char, at: Int, key: u32) {
+fn continue_syllable(edit composer: Composer, syllable: Char, at: Int, key: u32) -> Char? {
   spec keys = keys_of(syllable)
 
   proved require is_syllable(syllable) and 2 <= at < keys.size and key == keys[at]
   proved require keys_of(composer.building()) == keys[..at]
-  claim succeeds and keys_of(composer.building()) == keys[..at + 1]
+  claim succeeds and keys_of(composer.building()) == keys[..at + 1] and result is none
 
   proof spelling.each_start_is_a_block(syllable, at + 1)
   prove keys[..at] + [Int(key)] == keys[..at + 1]
   prove not (is_vowel_key(key) and spelling.has_final(composer.building()))
-  _ = composer.press(key)
+  composer.press(key).finished
 }
