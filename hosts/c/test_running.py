@@ -1,0 +1,56 @@
+"""Watches the simulated printer while it runs, and as it ends."""
+
+import os
+import select
+import subprocess
+import unittest
+
+from model import PRINT
+
+PRINTER = os.environ["PRINTER"]
+
+
+class RunningTest(unittest.TestCase):
+    def start(self, command, **options):
+        printer = subprocess.Popen(command, bufsize=0, **options)
+        self.addCleanup(printer.__exit__, None, None, None)
+        self.addCleanup(printer.kill)
+        return printer
+
+    def read_through(self, source, ending):
+        """Reads no further than the ending, and returns all that it read."""
+        seen = b""
+        while not seen.endswith(ending.encode()):
+            self.assertTrue(select.select([source], [], [], 30)[0], f"nothing came after {seen!r}")
+            byte = source.read(1)
+            self.assertTrue(byte, f"it ended after {seen!r}")
+            seen += byte
+        return seen.decode()
+
+    def read_line(self, source):
+        return self.read_through(source, "\n").rstrip("\r\n")
+
+
+class OutputTest(RunningTest):
+    def test_a_label_comes_out_as_soon_as_it_is_printed(self):
+        printer = self.start([PRINTER], stdin=subprocess.PIPE, stdout=subprocess.PIPE)
+        for keys, label in [("rlacl", "김치"), ("wjs", "김치전")]:
+            printer.stdin.write((keys + PRINT).encode())
+            self.assertEqual(self.read_line(printer.stdout), "label: " + label)
+
+    def test_a_trace_comes_out_at_each_key(self):
+        printer = self.start([PRINTER, "--trace"], stdin=subprocess.PIPE, stdout=subprocess.PIPE)
+        for key, shown in [("", ""), ("r", "[ㄱ]"), ("k", "[가]")]:
+            printer.stdin.write(key.encode())
+            self.assertEqual(self.read_line(printer.stdout), "display: " + shown)
+
+    def test_it_stops_at_the_first_label_that_it_cannot_write(self):
+        with open(os.devnull) as unwritable:
+            printer = self.start([PRINTER], stdin=subprocess.PIPE, stdout=unwritable, stderr=subprocess.PIPE)
+        printer.stdin.write(("rlacl" + PRINT).encode())
+        self.assertEqual(printer.wait(timeout=30), 1)
+        self.assertEqual(printer.stderr.read(), b"printer: Bad file descriptor\n")
+
+
+if __name__ == "__main__":
+    unittest.main()
