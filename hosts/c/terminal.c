@@ -35,6 +35,11 @@ static void fail(void) {
   exit(1);
 }
 
+// Whatever waits in the buffer is lost if the printer is stopped.
+static void flush_output(void) {
+  if (fflush(stdout) != 0 || ferror(stdout)) fail();
+}
+
 // Everything that the keypad can type is below U+0080, or from U+3131 to U+D7A3.
 static void put_character(uint32_t character) {
   if (character < 0x80) {
@@ -65,7 +70,6 @@ static void draw_panel(const uint32_t *text, size_t size, hangul_CharOrNone buil
     fputs(" " NORMAL, stdout);
   }
   fputs(RESTORE_CURSOR, stdout);
-  fflush(stdout);
 }
 
 static void trace_display(const uint32_t *text, size_t size, hangul_CharOrNone building) {
@@ -82,6 +86,7 @@ static void trace_display(const uint32_t *text, size_t size, hangul_CharOrNone b
 void display_show(const uint32_t *text, size_t size, hangul_CharOrNone building) {
   if (mode == PANEL) draw_panel(text, size, building);
   if (mode == TRACE) trace_display(text, size, building);
+  flush_output();
 }
 
 void print_head_print(const uint32_t *text, size_t size) {
@@ -95,6 +100,7 @@ void print_head_print(const uint32_t *text, size_t size) {
     fputs("label: ", stdout);
     put_text(text, size);
     putchar('\n');
+    flush_output();
   }
 }
 
@@ -133,6 +139,6 @@ int main(int argc, char **argv) {
   for (uint32_t key; keypad_read(&key);) firmware_key(&firmware, key);
   firmware_stop(&firmware);
 
-  if (ferror(stdin) || fflush(stdout) != 0 || ferror(stdout)) fail();
+  if (ferror(stdin)) fail();
   return 0;
 }
