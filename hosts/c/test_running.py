@@ -1,8 +1,10 @@
 """Watches the simulated printer while it runs, and as it ends."""
 
 import os
+import pty
 import select
 import subprocess
+import termios
 import unittest
 
 from model import PRINT
@@ -16,6 +18,13 @@ class RunningTest(unittest.TestCase):
         self.addCleanup(printer.__exit__, None, None, None)
         self.addCleanup(printer.kill)
         return printer
+
+    def open_terminal(self):
+        """Returns the typist's end of a new terminal, and then the printer's."""
+        ends = [open(end, "r+b", buffering=0) for end in pty.openpty()]
+        for end in ends:
+            self.addCleanup(end.close)
+        return ends
 
     def read_through(self, source, ending):
         """Reads no further than the ending, and returns all that it read."""
@@ -50,6 +59,16 @@ class OutputTest(RunningTest):
         printer.stdin.write(("rlacl" + PRINT).encode())
         self.assertEqual(printer.wait(timeout=30), 1)
         self.assertEqual(printer.stderr.read(), b"printer: Bad file descriptor\n")
+
+
+class EndingTest(RunningTest):
+    def test_the_terminal_still_echoes_after_the_printer_is_killed(self):
+        typist, terminal = self.open_terminal()
+        printer = self.start([PRINTER], stdin=terminal, stdout=terminal)
+        self.read_through(typist, "Display: ")
+        printer.terminate()
+        printer.wait(timeout=30)
+        self.assertTrue(termios.tcgetattr(terminal)[3] & termios.ECHO)
 
 
 if __name__ == "__main__":
