@@ -2,7 +2,9 @@
 
 import os
 import pty
+import resource
 import select
+import signal
 import subprocess
 import termios
 import unittest
@@ -69,6 +71,29 @@ class EndingTest(RunningTest):
         printer.terminate()
         printer.wait(timeout=30)
         self.assertTrue(termios.tcgetattr(terminal)[3] & termios.ECHO)
+
+    def test_each_signal_ends_it_and_leaves_the_terminal_as_it_was(self):
+        resource.setrlimit(resource.RLIMIT_CORE, (0, 0))  # SIGQUIT would leave a core file.
+        for sent in [signal.SIGHUP, signal.SIGINT, signal.SIGQUIT, signal.SIGPIPE, signal.SIGTERM]:
+            for options in [[], ["--trace"]]:
+                with self.subTest(sent.name, options=options):
+                    typist, terminal = self.open_terminal()
+                    settings = termios.tcgetattr(terminal)
+                    printer = self.start([PRINTER, *options], stdin=terminal, stdout=terminal,
+                                         preexec_fn=lambda: signal.signal(sent, signal.SIG_DFL))
+                    self.read_through(typist, "isplay: ")
+                    printer.send_signal(sent)
+                    self.assertEqual(printer.wait(timeout=30), -sent)
+                    self.assertEqual(termios.tcgetattr(terminal), settings)
+
+    def test_a_signal_that_was_ignored_stays_ignored(self):
+        typist, terminal = self.open_terminal()
+        printer = self.start([PRINTER], stdin=terminal, stdout=terminal,
+                             preexec_fn=lambda: signal.signal(signal.SIGHUP, signal.SIG_IGN))
+        self.read_through(typist, "Display: ")
+        printer.send_signal(signal.SIGHUP)
+        typist.write(b"rk")
+        self.read_through(typist, "가")
 
 
 if __name__ == "__main__":
