@@ -1,4 +1,5 @@
 // Runs the firmware, with standard output in place of the display and the print head.
+#include <signal.h>
 #include <stdio.h>
 #include <stdlib.h>
 #include <string.h>
@@ -104,15 +105,31 @@ void print_head_print(const uint32_t *text, size_t size) {
   }
 }
 
+static void restore_terminal(void) { tcsetattr(STDIN_FILENO, TCSANOW, &original_settings); }
+
+static void end_by_signal(int number) {
+  restore_terminal();
+  signal(number, SIG_DFL);
+  raise(number);
+}
+
+static void restore_terminal_at_signals(void) {
+  static const int numbers[] = {SIGHUP, SIGINT, SIGQUIT, SIGPIPE, SIGTERM};
+  for (size_t i = 0; i < sizeof numbers / sizeof *numbers; i++) {
+    if (signal(numbers[i], end_by_signal) == SIG_IGN) signal(numbers[i], SIG_IGN);
+  }
+}
+
 static void close_panel(void) {
   fputs(CLEAR_SCREEN, stdout);
-  tcsetattr(STDIN_FILENO, TCSANOW, &original_settings);
+  restore_terminal();
 }
 
 // Has the terminal pass on each key as it's pressed, including Ctrl-C, and Ctrl-S, which would
 // otherwise freeze the display.
 static void open_panel(void) {
   if (tcgetattr(STDIN_FILENO, &original_settings) != 0) fail();
+  restore_terminal_at_signals();
   struct termios settings = original_settings;
   settings.c_lflag &= ~(ICANON | ECHO | ISIG);
   settings.c_iflag &= ~IXON;
