@@ -9,9 +9,10 @@ import subprocess
 import termios
 import unittest
 
-from model import PRINT
+from model import CLEAR, PRINT
 
 PRINTER = os.environ["PRINTER"]
+ENTER = "\r"
 
 
 class RunningTest(unittest.TestCase):
@@ -94,6 +95,17 @@ class EndingTest(RunningTest):
         printer.send_signal(signal.SIGHUP)
         typist.write(b"rk")
         self.read_through(typist, "가")
+
+
+class KeypadTest(RunningTest):
+    """The keys come from a terminal, and there's no panel."""
+
+    def test_clear_works_when_the_labels_go_to_a_pipe(self):
+        typist, terminal = self.open_terminal()
+        printer = self.start([PRINTER], stdin=terminal, stdout=subprocess.PIPE)
+        for keys, label in [("rlacl", "김치"), (CLEAR + "an", "무")]:
+            typist.write((keys + ENTER).encode())
+            self.assertEqual(self.read_line(printer.stdout), "label: " + label)
 
 
 if __name__ == "__main__":
