@@ -9,10 +9,11 @@ import subprocess
 import termios
 import unittest
 
+import model
 from model import CLEAR, PRINT
 
 PRINTER = os.environ["PRINTER"]
-ENTER = "\r"
+ENTER, CTRL_C, CTRL_D = "\r", "\x03", "\x04"
 
 
 class RunningTest(unittest.TestCase):
@@ -106,6 +107,50 @@ class KeypadTest(RunningTest):
         for keys, label in [("rlacl", "김치"), (CLEAR + "an", "무")]:
             typist.write((keys + ENTER).encode())
             self.assertEqual(self.read_line(printer.stdout), "label: " + label)
+
+    def test_drawn_keys_follow_the_model_wherever_the_output_goes(self):
+        keys = model.drawn_keys(1_000, 2, letters=60, marks=6, backspaces=20, prints=8, clears=2)
+        keyless = "\x11\x12\x13\x16\x17\x1a\x1c"  # A terminal has uses of its own for these.
+        for is_traced, is_piped, quit_key in [(False, True, CTRL_C), (True, True, CTRL_D), (True, False, CTRL_C)]:
+            with self.subTest(is_traced=is_traced, is_piped=is_piped):
+                typist, terminal = self.open_terminal()
+                settings = termios.tcgetattr(terminal)
+                printer = self.start([PRINTER, "--trace"] if is_traced else [PRINTER], stdin=terminal,
+                                     stdout=subprocess.PIPE if is_piped else terminal)
+                output = printer.stdout if is_piped else typist
+                if is_traced:
+                    self.assertEqual(self.read_line(output), "display: ")
+
+                # The first label shows that the printer has started.
+                wanted = model.Printer()
+                for count, key in enumerate("1" + PRINT + keys):
+                    stray = keyless[count % len(keyless)] if count >= 2 else ""
+                    typist.write((stray + key.replace(PRINT, ENTER)).encode())
+                    if label := wanted.press(key):
+                        self.assertEqual(self.read_line(output), "label: " + label)
+                    if is_traced:
+                        building = f"[{wanted.building}]" if wanted.building else ""
+                        self.assertEqual(self.read_line(output), "display: " + wanted.text + building)
+
+                typist.write(quit_key.encode())
+                self.assertEqual(printer.wait(timeout=30), 0)
+                self.assertEqual(termios.tcgetattr(terminal), settings)
+
+    def test_keys_are_echoed_when_the_output_goes_elsewhere(self):
+        typist, terminal = self.open_terminal()
+        printer = self.start([PRINTER, "--trace"], stdin=terminal, stdout=subprocess.PIPE)
+        self.read_line(printer.stdout)
+        typist.write(b"rk")
+        self.assertEqual(self.read_through(typist, "k"), "rk")
+
+    def test_the_terminal_is_restored_when_the_pipe_closes(self):
+        typist, terminal = self.open_terminal()
+        settings = termios.tcgetattr(terminal)
+        printer = self.start([PRINTER], stdin=terminal, stdout=subprocess.PIPE)
+        printer.stdout.close()
+        typist.write(("rk" + ENTER).encode())
+        self.assertEqual(printer.wait(timeout=30), -signal.SIGPIPE)
+        self.assertEqual(termios.tcgetattr(terminal), settings)
 
 
 if __name__ == "__main__":
