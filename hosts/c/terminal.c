@@ -120,23 +120,24 @@ static void restore_terminal_at_signals(void) {
   }
 }
 
-static void close_panel(void) {
-  fputs(CLEAR_SCREEN, stdout);
+static void close_terminal(void) {
+  if (mode == PANEL) fputs(CLEAR_SCREEN, stdout);
   restore_terminal();
 }
 
-// Has the terminal pass on each key as it's pressed, including Ctrl-C, and Ctrl-S, which would
-// otherwise freeze the display.
-static void open_panel(void) {
+// Has the terminal pass on each key as it's pressed. Otherwise it would keep Backspace and Ctrl-U
+// for editing its own line, and Ctrl-S would freeze the display.
+static void open_terminal(void) {
   if (tcgetattr(STDIN_FILENO, &original_settings) != 0) fail();
   restore_terminal_at_signals();
   struct termios settings = original_settings;
-  settings.c_lflag &= ~(ICANON | ECHO | ISIG);
+  settings.c_lflag &= ~(ICANON | IEXTEN | ISIG);
+  if (isatty(STDOUT_FILENO)) settings.c_lflag &= ~ECHO;  // The display shows what was typed.
   settings.c_iflag &= ~IXON;
   settings.c_cc[VMIN] = 1;
   settings.c_cc[VTIME] = 0;
   if (tcsetattr(STDIN_FILENO, TCSANOW, &settings) != 0) fail();
-  atexit(close_panel);
+  atexit(close_terminal);
 }
 
 int main(int argc, char **argv) {
@@ -148,7 +149,7 @@ int main(int argc, char **argv) {
     fputs("usage: printer [--trace]\n", stderr);
     return 2;
   }
-  if (mode == PANEL) open_panel();
+  if (isatty(STDIN_FILENO)) open_terminal();
   keypad_start();
 
   Firmware firmware;
