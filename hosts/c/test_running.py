@@ -7,6 +7,7 @@ import select
 import signal
 import subprocess
 import termios
+import time
 import unittest
 
 import model
@@ -101,6 +102,12 @@ class EndingTest(RunningTest):
 class KeypadTest(RunningTest):
     """The keys come from a terminal, and there's no panel."""
 
+    def label_for(self, keys, typist, printer):
+        """Types these keys and prints them, on a printer whose trace goes to a pipe."""
+        typist.write((keys + ENTER).encode())
+        self.read_through(printer.stdout, "label: ")
+        return self.read_line(printer.stdout)
+
     def test_clear_works_when_the_labels_go_to_a_pipe(self):
         typist, terminal = self.open_terminal()
         printer = self.start([PRINTER], stdin=terminal, stdout=subprocess.PIPE)
@@ -151,6 +158,14 @@ class KeypadTest(RunningTest):
         typist.write(("rk" + ENTER).encode())
         self.assertEqual(printer.wait(timeout=30), -signal.SIGPIPE)
         self.assertEqual(termios.tcgetattr(terminal), settings)
+
+    def test_no_key_is_lost_after_alt_and_a_bracket(self):
+        typist, terminal = self.open_terminal()
+        printer = self.start([PRINTER, "--trace"], stdin=terminal, stdout=subprocess.PIPE)
+        self.read_line(printer.stdout)
+        typist.write(b"\x1b[")  # This is also how an arrow begins.
+        time.sleep(1)
+        self.assertEqual(self.label_for("300dnjs", typist, printer), "300원")
 
 
 if __name__ == "__main__":
