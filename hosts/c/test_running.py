@@ -1,5 +1,6 @@
 """Watches the simulated printer while it runs, and as it ends."""
 
+import itertools
 import os
 import pty
 import resource
@@ -166,6 +167,30 @@ class KeypadTest(RunningTest):
         typist.write(b"\x1b[")  # This is also how an arrow begins.
         time.sleep(1)
         self.assertEqual(self.label_for("300dnjs", typist, printer), "300원")
+
+    def test_a_key_that_comes_after_a_pause_is_typed_whatever_came_before(self):
+        # These are the ways to stop partway through an arrow, a function key or a character.
+        starts = [b"\x1b" + bytes(rest) for size in range(4) for rest in itertools.product(b"[O1", repeat=size)]
+        starts += [b"\x1b\x1b", b"\x1b\x1b[", b"\x1b[1;5", "ㄱ".encode()[:1], "ㄱ".encode()[:2]]
+
+        # Each has a printer of its own, so that they can all pause together.
+        printers = []
+        for start in starts:
+            typist, terminal = self.open_terminal()
+            printer = self.start([PRINTER, "--trace"], stdin=terminal, stdout=subprocess.PIPE)
+            self.read_line(printer.stdout)
+            printers.append((start, typist, printer))
+
+        for keys, wanted in [("3 rk", "3 가"), ("rk", "가"), ("ㄱㅏ", "가"), ("[$", "[$"), ("$3", "$3")]:
+            for start, typist, _ in printers:
+                typist.write(start)
+            time.sleep(1)
+            for start, typist, printer in printers:
+                with self.subTest(start=start, keys=keys):
+                    # The start may have typed something too, and the last mark ensures a label.
+                    label = self.label_for(keys + ".", typist, printer)
+                    self.assertEqual(label[-len(wanted) - 1:], wanted + ".")
+                typist.write(CLEAR.encode())
 
 
 if __name__ == "__main__":
