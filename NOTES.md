@@ -19,4 +19,4 @@
 - Pressing a consonant twice doesn't double it, or 먹고 couldn't be typed. A doubled consonant is one letter, so it moves whole (볶 and ㅏ make 보까), and one Backspace removes it.
 - Finished text is never reopened. Backspace deletes it a whole character at a time, and a vowel takes no consonant from it.
 - In the sample firmware, Print ends the syllable and leaves the text on the display for the next jar. It prints nothing if the display is empty. A space, a digit or a punctuation mark ends the syllable too, and input that has no key is ignored.
-- The simulated keypad ignores arrows and function keys. `[` or `O` just after Escape is taken to begin one of those, unless it's typed on a terminal more than 0.1 s later.
+- The simulated keypad ignores arrows and function keys. `[` or `O` just after Escape is taken to begin one of those. On a terminal, a pause of 0.1 s ends it, and whatever comes later is typed.

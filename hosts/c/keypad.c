@@ -45,20 +45,22 @@ static wint_t read_character(void) {
   return character;
 }
 
-// Says whether someone pressed the Escape key itself, in which case nothing follows it at once.
-static bool is_lone_escape(void) {
+// A terminal sends all of one key's bytes at once, so after a pause this returns EOF, and leaves
+// whatever comes later to be a key of its own.
+static int next_byte_of_key(void) {
   struct pollfd input = {.fd = STDIN_FILENO, .events = POLLIN};
-  return isatty(STDIN_FILENO) && poll(&input, 1, ESCAPE_WAIT_MS) == 0;
+  if (isatty(STDIN_FILENO) && poll(&input, 1, ESCAPE_WAIT_MS) == 0) return EOF;
+  return getchar();
 }
 
 // A terminal sends an arrow or a function key as Escape and then something like "[A", which would
 // otherwise be typed.
 static void skip_escape_sequence(void) {
-  int byte = getchar();
+  int byte = next_byte_of_key();
   if (byte == '[' || byte == 'O') {
-    byte = getchar();
-    if (byte == '[') byte = getchar();  // The Linux console sends F1 as "[[A".
-    while (byte >= ' ' && byte < '@' && byte != '$') byte = getchar();
+    byte = next_byte_of_key();
+    if (byte == '[') byte = next_byte_of_key();  // The Linux console sends F1 as "[[A".
+    while (byte >= ' ' && byte < '@' && byte != '$') byte = next_byte_of_key();
     if (byte >= '@' && byte <= '~') return;
     if (byte == '$') return;  // rxvt sends Shift-Delete as "[3$".
   }
@@ -66,7 +68,7 @@ static void skip_escape_sequence(void) {
 }
 
 void keypad_start(void) {
-  // is_lone_escape wouldn't see bytes that were waiting in a buffer.
+  // next_byte_of_key wouldn't see bytes that were waiting in a buffer.
   if (isatty(STDIN_FILENO)) setvbuf(stdin, NULL, _IONBF, 0);
 }
 
@@ -74,7 +76,7 @@ bool keypad_read(uint32_t *key) {
   do {
     wint_t typed = read_character();
     if (typed == WEOF || typed == CTRL_C || typed == CTRL_D) return false;
-    if (typed == ESCAPE && !is_lone_escape()) skip_escape_sequence();
+    if (typed == ESCAPE) skip_escape_sequence();
     *key = key_for(typed);
   } while (*key == 0);
   return true;
