@@ -4,6 +4,12 @@ set -eu
 
 stet build --lib c --freestanding hangul.stet -o dist/c
 
+# This printer runs out of memory. The library never allocates, so it's compiled as usual.
+export SCARCE_PRINTER=dist/scarce_printer
+cc -c dist/c/hangul_rt.c -o dist/hangul_rt.o
+cc -Drealloc=scarce_realloc -Idist/c hosts/c/*.c test/scarce.c dist/hangul_rt.o dist/c/libhangul.a \
+  -o "$SCARCE_PRINTER"
+
 # Builds a printer with this name and these options, and runs every test on it.
 try_printer() {
   printer=dist/$1

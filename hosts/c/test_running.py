@@ -15,7 +15,9 @@ import model
 from model import CLEAR, PRINT
 
 PRINTER = os.environ["PRINTER"]
+SCARCE_PRINTER = os.environ["SCARCE_PRINTER"]  # See test/scarce.c.
 ENTER, CTRL_C, CTRL_D = "\r", "\x03", "\x04"
+CLEAR_SCREEN = "\x1b[H\x1b[J"
 
 
 class RunningTest(unittest.TestCase):
@@ -68,6 +70,20 @@ class OutputTest(RunningTest):
 
 
 class EndingTest(RunningTest):
+    def screen_after_failure(self, printer, typist, terminal):
+        """Waits for the printer to fail, and returns what's left on the screen."""
+        self.assertEqual(printer.wait(timeout=30), 1)
+        terminal.write(b"END")
+        return self.read_through(typist, "END").removesuffix("END").split(CLEAR_SCREEN)[-1]
+
+    def test_it_says_so_when_it_runs_out_of_memory(self):
+        typist, terminal = self.open_terminal()
+        printer = self.start([SCARCE_PRINTER], stdin=terminal, stdout=terminal, stderr=terminal,
+                             env={"ALLOCATIONS": "0"})
+        self.read_through(typist, "Display: ")
+        typist.write(b"1")
+        self.assertEqual(self.screen_after_failure(printer, typist, terminal), "printer: out of memory\r\n")
+
     def test_the_terminal_still_echoes_after_the_printer_is_killed(self):
         typist, terminal = self.open_terminal()
         printer = self.start([PRINTER], stdin=terminal, stdout=terminal)
