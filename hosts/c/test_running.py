@@ -84,6 +84,30 @@ class EndingTest(RunningTest):
         typist.write(b"1")
         self.assertEqual(self.screen_after_failure(printer, typist, terminal), "printer: out of memory\r\n")
 
+    def test_whichever_allocation_fails_the_reason_stays_on_the_screen(self):
+        # Each step's last key needs memory: for the text, a label, more text and a longer label.
+        steps = ["1", ENTER, "2" * 32, ENTER]
+        for allowed in range(len(steps)):
+            with self.subTest(allowed=allowed):
+                typist, terminal = self.open_terminal()
+                settings = termios.tcgetattr(terminal)
+                printer = self.start([SCARCE_PRINTER], stdin=terminal, stdout=terminal, stderr=terminal,
+                                     env={"ALLOCATIONS": str(allowed)})
+                for key in "".join(steps[:allowed + 1]):
+                    self.read_through(typist, "Display: ")
+                    typist.write(key.encode())
+                self.assertEqual(self.screen_after_failure(printer, typist, terminal), "printer: out of memory\r\n")
+                self.assertEqual(termios.tcgetattr(terminal), settings)
+
+    def test_the_reason_stays_on_the_screen_when_the_keypad_cannot_be_read(self):
+        typist, terminal = self.open_terminal()
+        settings = termios.tcgetattr(terminal)
+        unreadable = os.open(os.ttyname(terminal.fileno()), os.O_WRONLY | os.O_NOCTTY)
+        self.addCleanup(os.close, unreadable)
+        printer = self.start([PRINTER], stdin=unreadable, stdout=terminal, stderr=terminal)
+        self.assertEqual(self.screen_after_failure(printer, typist, terminal), "printer: Bad file descriptor\r\n")
+        self.assertEqual(termios.tcgetattr(terminal), settings)
+
     def test_the_terminal_still_echoes_after_the_printer_is_killed(self):
         typist, terminal = self.open_terminal()
         printer = self.start([PRINTER], stdin=terminal, stdout=terminal)
