@@ -1,17 +1,13 @@
 // Keeps the label's text, and leaves the syllable that's being built to the library.
 #include "firmware.h"
 
-#include <stdio.h>
 #include <stdlib.h>
 
 static void append(Firmware *firmware, uint32_t character) {
   if (firmware->size == firmware->capacity) {
     firmware->capacity = firmware->capacity ? 2 * firmware->capacity : 32;
     firmware->text = realloc(firmware->text, firmware->capacity * sizeof *firmware->text);
-    if (!firmware->text) {
-      fputs("printer: out of memory\n", stderr);
-      exit(1);
-    }
+    if (!firmware->text) halt("out of memory");
   }
   firmware->text[firmware->size++] = character;
 }

@@ -22,5 +22,6 @@ void firmware_stop(Firmware *firmware);
 // The hardware provides these.
 void display_show(const uint32_t *text, size_t size, hangul_CharOrNone building);
 void print_head_print(const uint32_t *text, size_t size);
+_Noreturn void halt(const char *reason);
 
 #endif

@@ -1,4 +1,5 @@
 // Runs the firmware, with standard output in place of the display and the print head.
+#include <errno.h>
 #include <signal.h>
 #include <stdio.h>
 #include <stdlib.h>
@@ -31,10 +32,18 @@ static size_t last_label_size, label_count;
 
 static struct termios original_settings;
 
-static void fail(void) {
-  perror("printer");
+static void close_panel(void) {
+  if (mode == PANEL) fputs(CLEAR_SCREEN, stdout);
+  fflush(stdout);
+}
+
+void halt(const char *reason) {
+  close_panel();  // This comes first, or it would wipe out the reason.
+  fprintf(stderr, "printer: %s\n", reason);
   exit(1);
 }
+
+static void fail(void) { halt(strerror(errno)); }
 
 // Whatever waits in the buffer is lost if the printer is stopped.
 static void flush_output(void) {
@@ -93,7 +102,7 @@ void display_show(const uint32_t *text, size_t size, hangul_CharOrNone building)
 void print_head_print(const uint32_t *text, size_t size) {
   if (mode == PANEL) {
     last_label = realloc(last_label, size * sizeof *text);
-    if (!last_label) fail();
+    if (!last_label) halt("out of memory");
     memcpy(last_label, text, size * sizeof *text);
     last_label_size = size;
     label_count++;
@@ -120,11 +129,6 @@ static void restore_terminal_at_signals(void) {
   }
 }
 
-static void close_terminal(void) {
-  if (mode == PANEL) fputs(CLEAR_SCREEN, stdout);
-  restore_terminal();
-}
-
 // Has the terminal pass on each key as it's pressed. Otherwise it would keep Backspace and Ctrl-U
 // for editing its own line, and Ctrl-S would freeze the display.
 static void open_terminal(void) {
@@ -137,7 +141,7 @@ static void open_terminal(void) {
   settings.c_cc[VMIN] = 1;
   settings.c_cc[VTIME] = 0;
   if (tcsetattr(STDIN_FILENO, TCSANOW, &settings) != 0) fail();
-  atexit(close_terminal);
+  atexit(restore_terminal);
 }
 
 int main(int argc, char **argv) {
@@ -158,5 +162,6 @@ int main(int argc, char **argv) {
   firmware_stop(&firmware);
 
   if (ferror(stdin)) fail();
+  close_panel();
   return 0;
 }
