@@ -50,7 +50,7 @@ Compile it as above, in place of `hosts/c/*.c`. The firmware keeps the finished 
 |-|-|
 | `new` | Starts with nothing typed. There's nothing to free. |
 | `press` | Types a letter, and returns `finished` and `building`. It refuses anything but the keypad's 33 letters. |
-| `backspace` | Takes away the last letter, and returns `building`. If `took_letter` is false, delete the last character of your own text. |
+| `backspace` | Takes away the last letter, and returns `building`. If `took_letter` is false, delete the last character of your own text, if it has one. |
 | `finish` | Ends the syllable and returns it. Call it before you print, or add a space or a digit. |
 | `building` | Returns the unfinished syllable, for redrawing the display. |
 
@@ -63,7 +63,7 @@ These hold for every key, whatever was typed before. They're stated on the expor
 - `backspace` takes just the last letter of an unfinished syllable, and says when there was none.
 - `finish` returns exactly the syllable that was last reported, and leaves nothing behind.
 - Only Hangul comes out: a whole syllable, or a lone consonant or vowel.
-- No call panics or runs forever, given a composer that `new` made and that one thread uses at a time.
+- No call panics or runs forever.
 
 Two more, in proved.stet, are about several keys:
 
@@ -72,10 +72,12 @@ Two more, in proved.stet, are about several keys:
 
 The proofs are about the Stet source, and stop at the exports. They don't cover the compiler, the C that it generates, or what the firmware does with the answers.
 
+They all assume a composer that `new` made, that nothing else has written over, and that gets one call at a time, counting calls from interrupts. Nothing checks that, and a damaged composer can give wrong characters or crash. hangul.h says how much stack each call needs.
+
 ## What's only tested
 `stet test --scripts` runs all of these. It needs `python3`, `size`, and a `cc` that has the address and undefined-behavior sanitizers.
 
 - **That the proofs' spellings are really Korean's.** Every key is tried in each of the 11,213 states against a separate model, and all 11,172 syllables are typed from C, spelled by their names in Unicode's database.
-- **All of the C in hosts/c/,** so also that the display keeps every letter and that the label matches it. test/hosts.sh types on the printer through a pipe and a terminal, and after each key compares the display and any label with hosts/c/model.py. It also feeds it random bytes and input that has no key, and then does it all again under the sanitizers. The terminal's bytes are compared, and not how a screen draws them. Running out of memory isn't tested.
+- **All of the C in hosts/c/,** so also that the display keeps every letter and that the label matches it. test/hosts.sh types on the printer through a pipe and a terminal, and after each key compares the display and any label with hosts/c/model.py. It also feeds it random bytes and input that has no key, and then does it all again under the sanitizers. Other tests stop the printer with signals, failed reads and writes and a lack of memory, and check what it says and that the terminal is restored. The terminal's bytes are compared, and not how a screen draws them.
 - **The four bytes, the code's size, and doing without a heap or a C library.** test/bare.sh links and runs a caller that has neither, and allows the library 7 KB. It's skipped unless the machine is x86-64 Linux.
 - **This page's commands, its first table and its C example.** test/readme.py runs them as they're written here.
