@@ -1,25 +1,37 @@
 # Notes
 
 ## Open questions about the spec
-- **Which keypad is it?** We assume the standard two-set (두벌식) letters: 19 consonants, with ㄲ ㄸ ㅃ ㅆ ㅉ as keys of their own, and 14 vowels, with ㅐ ㅒ ㅔ ㅖ as keys of their own. A phone-style keypad would have to turn its strokes into those letters first.
-- **Does Backspace move a consonant back?** We assume not, as on a PC. 닭 and ㅣ make 달기, and Backspace then leaves 달ㄱ, since 달 has already gone to the firmware as finished text. So one stray ㅣ and a Backspace turn 닭갈비 into 달ㄱ갈비. To get 닭 back, the library would have to be able to take back text that it has finished.
-- **Which processor does the printer have?** Stet builds only for 64-bit ones, so the library can't yet run on a 32-bit microcontroller.
-- **How long can a label be?** We assume there's no limit. The sample firmware's text grows until memory runs out, and then it stops and says so. A real printer would refuse keys at the label's edge.
-- **Should the simulated keypad take whole syllables?** We assume not, since a real keypad sends letters. They're ignored without a warning, so pasting `김치 1/6`, or typing it with the computer's keyboard set to Korean, leaves only ` 1/6`. It could split them into letters instead.
+- **Should a pipe of labels say when one was too long?** We assume not, since the ticket names only the trace and the panel. So `printer < names.txt` prints what fitted of a long name, and says nothing.
+- **Is it all right that a 65th syllable can change the 64th?** We assume so, since a letter that joins the unfinished block still fits. If the 64th is 치, typing 전 makes it 칮 before ㅓ and ㄴ are refused. One Backspace mends that.
 
 ## Rules that must always hold
-1. Every letter that I press shows up once, in the order that I pressed it.
+1. Every letter that the label accepts shows up once, at the cursor, in the order that I pressed it.
 2. Each letter lands in the block where I expect it. Compound vowels and paired finals form as I go, and a vowel after a final takes only its last consonant: 닭 and ㅣ make 달기.
-3. Backspace in an unfinished syllable takes away just the last letter that I pressed.
-4. Print puts exactly what's on the screen onto the label, even midway through a syllable.
-5. No key, in any order, makes the library crash the printer.
+3. Backspace in an unfinished syllable takes away just its last letter.
+4. If a label accepts a letter and I then press Backspace, everything goes on as though I'd never pressed it.
+5. Typing, Backspace and Reopen never change the text after the cursor, and a key that's refused changes nothing.
+6. Print puts exactly what's on the screen onto the label, wherever the cursor is, and even midway through a syllable.
+7. No key, in any order, makes the library crash the printer.
+
+## Editing a label
+- Typing inserts at the cursor, and the unfinished syllable is just before it.
+- Left and Right move by one character, Home and End go to the ends, and Delete removes the character after the cursor. Each first ends the unfinished syllable as it stands, and does only that if it can go no further.
+- Print ends the syllable, and leaves the text and the cursor in place for the next jar. Clear empties everything.
+- A *run* is the letters typed in a row, with only Backspaces among them. Any other key ends it, unless that key is refused or changes nothing. Text outside the run never joins with what's typed.
+- Backspace takes away the run's last letter and brings back what was there before it, so 닭, ㅣ and Backspace leave 닭, unfinished. With no letters of a run left, it deletes the whole character before the cursor, if there is one.
+- Reopen makes the character before the cursor unfinished again, as a new run of just its letters. It works on any syllable or lone letter that the keypad can type, so on ㅘ but not on ㄳ. On anything else, at the label's start, or while a syllable is unfinished, it changes nothing.
+- Any character but the 33 letters goes in as finished text, even a whole syllable. A control character (U+0000 to U+001F, or U+007F to U+009F), a surrogate or a number above U+10FFFF is refused as a bad key, even when the label is full.
+- A label holds 64 characters, counting the unfinished one. A key that would make 65 is refused as full, but a letter that joins the unfinished block still fits. A character is one code point, so a combining mark counts as one.
 
 ## Other rules
+- The keypad has the standard two-set (두벌식) letters: 19 consonants, with ㄲ ㄸ ㅃ ㅆ ㅉ as keys of their own, and 14 vowels, with ㅐ ㅒ ㅔ ㅖ as keys of their own.
 - A letter that can't form a block stands alone, as a compatibility jamo (U+3131 to U+3163), so ㅋㅋ and ㅠㅠ can be typed.
 - Two lone vowels join if they make a compound (ㅗ and ㅏ make ㅘ). Two lone consonants never join, so ㄱ, ㅅ and ㅏ make ㄱ사.
 - A consonant that's typed after a lone vowel begins a new block: ㅏ and ㄱ don't make 가.
 - Pressing a consonant twice doesn't double it, or 먹고 couldn't be typed. A doubled consonant is one letter, so it moves whole (볶 and ㅏ make 보까), and one Backspace removes it.
-- Finished text is never reopened. Backspace deletes it a whole character at a time, and a vowel takes no consonant from it.
-- In the sample firmware, Print ends the syllable and leaves the text on the display for the next jar. It prints nothing if the display is empty. A space, a digit or a punctuation mark ends the syllable too, and input that has no key is ignored.
+- A composer, unlike a label, never takes back finished text: 닭, ㅣ and Backspace leave 달ㄱ.
+- The sample firmware prints nothing if the display is empty.
+- The simulated keypad has the letters, whole syllables, digits, ASCII's punctuation and the space. Ctrl-R is Reopen. Input that has no key is ignored.
+- The trace shows the cursor as `|`, only when text follows it, and writes a line `full` before the display line when a key doesn't fit. The panel says so until the next key, and shows the cursor in its true place on an 80 by 24 terminal, where a long label takes two rows.
 - The simulated printer writes each label at once, and stops with a message if it can't. On a terminal it takes each key as it's pressed, with or without the panel, and echoes keys only if its output goes elsewhere.
-- The simulated keypad ignores arrows and function keys. `[` or `O` just after Escape is taken to begin one of those. On a terminal, a pause of 0.1 s ends it, and whatever comes later is typed, even the rest of an arrow that a slow link held up.
+- The terminal's Left, Right, Home, End and Delete work in their usual forms, also through a pipe. They're ignored if they're sent with Shift, Ctrl or Alt in their code, as are the other arrows and function keys. `[` or `O` just after Escape is taken to begin one of those. On a terminal, a pause of 0.1 s ends it, and whatever comes later is typed, even the rest of an arrow that a slow link held up.
