@@ -35,6 +35,20 @@ pub fn Block.symbol(self) -> Char? {
   }
 }
 
+// Returns the block that this character shows, if the keypad can type it.
+pub fn Block.of(symbol: Char) -> Block? {
+  if letters.parts_of(symbol) is some((initial, vowel, ending)) {
+    final = ending else return :open(initial, vowel)
+    return :closed(initial, vowel, final)
+  }
+
+  if Vowel.all.first_where(vowel => vowel.symbol == symbol) is some(vowel) {
+    return :lone_vowel(vowel)
+  }
+
+  :lone_consonant(try Consonant.all.first_where(consonant => consonant.symbol == symbol))
+}
+
 // Returns the block that this letter finishes, which may be empty, and the one that's being built.
 pub fn Block.followed_by(self, letter: Letter) -> (Block, Block) {
   proved require if letter is :vowel(vowel) { vowel.parts is none }

@@ -144,3 +144,16 @@ pub fn syllable(initial: Consonant, vowel: Vowel, final: Final?) -> Char {
   code = first_syllable + (Int(initial) * vowel_count + Int(vowel)) * ending_count + ending
   Char.of(u32(code)) else panic("every syllable is a character")
 }
+
+// Returns the initial, the vowel and the final of a precomposed syllable.
+pub fn parts_of(symbol: Char) -> (Consonant, Vowel, Final?)? {
+  if symbol is not '가'..='힣' { return none }
+
+  number = Int(symbol) - first_syllable
+  ending = number % ending_count
+  (
+    Consonant.all[number / ending_count / vowel_count],
+    Vowel.all[number / ending_count % vowel_count],
+    if ending == 0 { none } else { Final.all[ending - 1] },
+  )
+}
