@@ -1,13 +1,16 @@
-// Turns the letters of a Korean keypad into Hangul syllables. The caller keeps the finished text,
-// and shows the syllable that's being built after it.
+// Turns the letters of a Korean keypad into Hangul syllables. A Label keeps all of the text. With a
+// Composer, the caller keeps the finished text, and shows the syllable that's being built after it.
 
 import ./block { Block }
+import ./label
 import ./letters { Letter }
 import ./spelling { has_final, is_block, is_consonant_key, is_hangul, is_vowel_key, keys_of }
 
 // A panic would stop the whole printer.
 must not panic
 must terminate
+
+pub type Label = label.Label
 
 // The syllable that's being built. It owns no memory, so there's nothing to free.
 pub type Composer { block: Block }

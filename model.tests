@@ -1,5 +1,5 @@
-// A slow, plain typist to compare the library with. It shares no code or tables with the library,
-// and it works differently: it sees all of the keys at once, so it never has to move a consonant.
+// A slow, plain typist and label to compare the library with. They share no code or tables with it,
+// and work differently: they see all of the keys at once, so they never have to move a consonant.
 
 import unicode
 
@@ -85,3 +85,40 @@ pub fn Typist.finish(edit self) {
 pub fn Typist.shown(self) -> Text {
   @text + lay_out(@keys).map(block => "[{block.symbol}]").join("")
 }
+
+// A whole label. It keeps the run's keys, and lays them out again whenever it's looked at.
+pub data Editor { before: List<Char> = [], run: List<Char> = [], after: List<Char> = [] }
+
+// Returns false if the character doesn't fit.
+pub fn Editor.press(edit self, key: Char) -> Bool {
+  var next = copy self
+  if initials.has([key]) or vowels.has([key]) {
+    next.run.push(key)
+  } else {
+    next.end_run()
+    next.before.push(key)
+  }
+
+  if next.text().size > 64 { return false }
+  self = next
+  true
+}
+
+pub fn Editor.end_run(edit self) {
+  @before += symbols(@run)
+  @run.clear()
+}
+
+pub fn Editor.text(self) -> List<Char> { @before + symbols(@run) + @after }
+
+// Returns the text, with the unfinished block in brackets, and | for a cursor that text follows.
+pub fn Editor.shown(self) -> Text {
+  var run = symbols(@run)
+  unfinished = if run.pop() is some(last) { "[{last}]" } else { "" }
+  cursor = if @after.is_empty() { "" } else { "|" }
+  joined(@before + run) + unfinished + cursor + joined(@after)
+}
+
+fn symbols(keys: [Char]) -> List<Char> { lay_out(keys).map(block => block.symbol) }
+
+fn joined(characters: [Char]) -> Text { characters.map(each => "{each}").join("") }

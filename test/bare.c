@@ -2,7 +2,8 @@
 // test/bare.sh builds it. It exits with the line of the first check that fails, or with 0.
 #include "hangul.h"
 
-_Static_assert(sizeof(hangul_Composer) == 4, "README.md says that the state is four bytes");
+_Static_assert(sizeof(hangul_Composer) == 4, "README.md says that a composer is four bytes");
+_Static_assert(sizeof(hangul_Label) == 280, "README.md says that a label is 280 bytes");
 
 #define CHECK(condition) if (!(condition)) return __LINE__
 
@@ -27,8 +28,7 @@ static bool backspace_gives(hangul_Composer *composer, bool took_letter, uint32_
   return undo.took_letter == took_letter && holds(undo.building, building);
 }
 
-// The sample firmware never reads `building` from an Update or an Undo, so only this does from C.
-static int first_failure(void) {
+static int first_composer_failure(void) {
   // RAM needn't start out as zeros.
   hangul_Composer composer = {{0xFF, 0xFF, 0xFF, 0xFF}};
   hangul_Composer_new(&composer);
@@ -54,9 +54,53 @@ static int first_failure(void) {
   return 0;
 }
 
+static bool accepts(hangul_Label *label, uint32_t key) {
+  return hangul_Label_press(label, key).kind == hangul_NothingOrLabelRefusal_ok;
+}
+
+static bool refuses_as(hangul_Label *label, uint32_t key, hangul_LabelRefusal reason) {
+  hangul_NothingOrLabelRefusal answer = hangul_Label_press(label, key);
+  return answer.kind == hangul_NothingOrLabelRefusal_failed && answer.failed == reason;
+}
+
+enum { NONE = -1 };
+
+static bool shows(const hangul_Label *label, const uint32_t *wanted, int64_t cursor, int64_t unfinished) {
+  hangul_CharSlice text = hangul_Label_text(label);
+  for (size_t i = 0; i < text.size; i++) {
+    if (text.data[i] != wanted[i]) return false;
+  }
+  hangul_IntOrNone at = hangul_Label_unfinished(label);
+  return wanted[text.size] == 0 && hangul_Label_cursor(label) == cursor &&
+         (at.is_some ? at.value : NONE) == unfinished;
+}
+
+static int first_label_failure(void) {
+  static hangul_Label label;
+  for (size_t i = 0; i < sizeof label; i++) ((volatile uint8_t *)&label)[i] = 0xFF;
+  hangul_Label_new(&label);
+  CHECK(shows(&label, U"", 0, NONE));
+
+  CHECK(accepts(&label, U'ㄱ') && accepts(&label, U'ㅗ'));
+  CHECK(refuses_as(&label, 0x7, hangul_LabelRefusal_bad_key));
+  CHECK(refuses_as(&label, 0xD800, hangul_LabelRefusal_bad_key));
+  CHECK(refuses_as(&label, 0x110000, hangul_LabelRefusal_bad_key));
+  CHECK(accepts(&label, U'ㅏ') && shows(&label, U"과", 1, 0));
+  CHECK(accepts(&label, U'₩') && shows(&label, U"과₩", 2, NONE));
+
+  for (int i = 2; i < hangul_label_capacity; i++) CHECK(accepts(&label, U'0'));
+  CHECK(refuses_as(&label, U'ㄱ', hangul_LabelRefusal_full));
+  CHECK(refuses_as(&label, 0x7, hangul_LabelRefusal_bad_key));
+  hangul_Label_clear(&label);
+  CHECK(shows(&label, U"", 0, NONE));
+  return 0;
+}
+
 // The kernel starts here, with the stack aligned differently than it is for a call.
 __attribute__((force_align_arg_pointer, noreturn)) void _start(void) {
   enum { LINUX_EXIT = 60 };
-  __asm__ volatile("syscall" : : "a"(LINUX_EXIT), "D"(first_failure()));
+  int line = first_composer_failure();
+  if (line == 0) line = first_label_failure();
+  __asm__ volatile("syscall" : : "a"(LINUX_EXIT), "D"(line));
   __builtin_unreachable();
 }

@@ -1,5 +1,5 @@
 #!/bin/sh
-# Checks README.md's promises to firmware: four bytes of state, about 6 KB of code, and no heap or C
+# Checks README.md's promises to firmware: the sizes of its state and its code, and no heap or C
 # library. It runs in the package's folder.
 set -eu
 
@@ -24,4 +24,4 @@ for optimization in -O0 -O2 -Os; do
 done
 
 bytes=$(size --totals dist/bare/libhangul.a | awk 'END { print $4 }')
-[ "$bytes" -le $((7 * 1024)) ] || fail "the library takes $bytes bytes, and README.md says about 6 KB"
+[ "$bytes" -le $((14 * 1024)) ] || fail "the library takes $bytes bytes, and README.md says about 13 KB"

@@ -1,0 +1,79 @@
+// A whole label, with a cursor. The firmware passes it keys, and reads back what to show.
+
+import ./block { Block }
+import ./letters { Letter }
+import ./line { Line }
+
+must not panic
+must terminate
+
+// A label's text and its cursor. It owns no memory, so there's nothing to free.
+pub type Label {
+  line: Line,
+  // The run is the text from here to the cursor, which was typed as letters in a row. Its last
+  // character is the unfinished one, and it's empty if there is none.
+  run_start: Size,
+  position: Size,
+} where run_start <= position <= line.size
+
+// Why a label refused a key.
+pub type LabelRefusal = bad_key | full
+
+export fn Label.new() -> Label { Label { line: Line.new(), run_start: 0, position: 0 } }
+
+// Returns all of the text, including the unfinished character. Read it again after each key.
+export fn Label.text(self) -> [Char] { @line.text() }
+
+// Returns the number of characters before the cursor.
+export fn Label.cursor(self) -> Int { @position }
+
+// Returns the index of the unfinished character, if there is one. It's just before the cursor.
+export fn Label.unfinished(self) -> Int? {
+  if @run_start < @position { @position - 1 } else { none }
+}
+
+// Types a character at the cursor, given as its code point. One of the keypad's 33 letters goes
+// into a syllable, and any other character goes in as finished text. A control character, or a
+// number that isn't a character, is a bad key. A key that's refused changes nothing.
+export fn Label.press(edit self, key: u32) fails LabelRefusal {
+  if Letter.of(key) is some(letter) { return @type_letter(letter) }
+
+  character = Char.of(key) else fail :bad_key
+  if key is 0..=0x1F | 0x7F..=0x9F { fail :bad_key }
+  if @line.is_full() { fail :full }
+  @line.insert(@position, character)
+  @move_to(@position + 1)
+}
+
+// Ends the unfinished syllable just as it's shown. For Print, call this and print the text.
+export fn Label.finish(edit self) { @move_to(@position) }
+
+// Empties the label.
+export fn Label.clear(edit self) { self = Label.new() }
+
+fn Label.type_letter(edit self, letter: Letter) fails LabelRefusal {
+  (finished, building) = @block_before(@position).followed_by(letter)
+  shown = building.symbol() else panic("the new letter is in the block")
+  if @unfinished() is some(at) and finished is :empty { return @line.set(at, shown) }
+
+  if @line.is_full() { fail :full }
+  if finished.symbol() is some(symbol) { @line.set(@position - 1, symbol) }
+  @line.insert(@position, shown)
+  @position += 1
+}
+
+// Returns the run's block that ends here. It's empty at the run's start, so that no letter can join
+// the text outside.
+fn Label.block_before(self, end: Int) -> Block {
+  proved require end <= @position
+
+  if end <= @run_start { return :empty }
+  Block.of(@text()[end - 1]) else panic("a run has only blocks")
+}
+
+// Ends the run, and puts the cursor here.
+fn Label.move_to(edit self, position: Int) {
+  proved require 0 <= position <= @line.size
+
+  self = Label { line: @line, run_start: position, position }
+}

@@ -1,0 +1,33 @@
+// A line of characters that needs no heap.
+
+// The most characters that a label holds.
+export const label_capacity = 64
+
+// Filling an array with zeros would take memset, from the C library.
+const blank = ' '
+
+pub type Line {
+  // The places past the end are kept blank, so that lines with the same text are equal.
+  places: [Char; label_capacity] = [blank; label_capacity],
+  pub readonly size: Size = 0,
+} where size <= label_capacity
+
+pub fn Line.new() -> Line { Line {} }
+
+pub fn Line.text(self) -> [Char] { @places[..@size] }
+
+pub fn Line.is_full(self) -> Bool { @size == label_capacity }
+
+pub fn Line.set(edit self, at: Int, character: Char) {
+  proved require 0 <= at < @size
+
+  @places[at] = character
+}
+
+pub fn Line.insert(edit self, at: Int, character: Char) {
+  proved require 0 <= at <= @size and not @is_full()
+
+  for from in reverse at..@size { @places[from + 1] = @places[from] }
+  @places[at] = character
+  @size += 1
+}
