@@ -63,7 +63,7 @@ pub fn Block.followed_by(self, letter: Letter) -> (Block, Block) {
 }
 
 // Returns this block with one more letter, if the letter fits in it.
-fn Block.extended(self, letter: Letter) -> Block? {
+pub fn Block.extended(self, letter: Letter) -> Block? {
   match (self, letter) {
     (:lone_consonant(initial), :vowel(vowel)) => :open(initial, vowel)
     (:lone_vowel(vowel), :vowel(next)) => :lone_vowel(try vowel.joined(next))

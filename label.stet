@@ -45,6 +45,27 @@ export fn Label.press(edit self, key: u32) fails LabelRefusal {
   @move_to(@position + 1)
 }
 
+// Takes away the run's last letter, and brings back what was there before it. If nothing is
+// unfinished, it deletes the whole character before the cursor.
+export fn Label.backspace(edit self) {
+  if @position == 0 { return }
+
+  at = @position - 1
+  shorter = @block_before(@position).without_last_letter()
+
+  // A consonant that fits in the block before it was there until a vowel took it.
+  if shorter is :lone_consonant(consonant)
+      and @block_before(at).extended(:consonant(consonant)) is some(joined) {
+    @line.set(at - 1, joined.symbol() else panic("the consonant is in the block"))
+  } else if shorter.symbol() is some(shown) {
+    return @line.set(at, shown)
+  }
+
+  @run_start = min(@run_start, at)
+  @position = at
+  @line.remove(at)
+}
+
 // Ends the unfinished syllable just as it's shown. For Print, call this and print the text.
 export fn Label.finish(edit self) { @move_to(@position) }
 

@@ -11,9 +11,10 @@ fn Label.shown(self) -> Text {
   shown
 }
 
-// These signs stand for keys: ⎙ is Print and ⌧ is Clear.
+// These signs stand for keys: ⌫ is Backspace, ⎙ is Print and ⌧ is Clear.
 fn Label.pass(edit self, key: Char) {
   match key {
+    '⌫' => @backspace()
     '⎙' => @finish()
     '⌧' => @clear()
     else => @press(u32(Int(key)))
@@ -74,9 +75,56 @@ test "print ends the syllable, and clear empties everything" {
   expect typed("1ㄱ⌧ㅏ") == "[ㅏ]"
 }
 
+test "backspace moves a consonant back" {
+  var label = label_of("ㄱㅣㅁㅏ")
+  expect label.shown() == "기[마]"
+  expect label.after("⌫") == "[김]"
+  expect label.after("ㅊㅣ⎙") == "김치"
+}
+
+test "backspace goes back a letter at a time to the run's start" {
+  var label = label_of("ㄷㅏㄹㄱㅣㅏ")
+  expect label.shown() == "달기[ㅏ]"
+  for shown in ["달[기]", "[닭]", "[달]", "[다]", "[ㄷ]", "", ""] {
+    expect label.after("⌫") == shown
+  }
+}
+
+test "a consonant doesn't go back to a block that it was never in" {
+  expect typed("ㄱㅣㅁㅊㅣ⌫") == "김[ㅊ]"
+  expect typed("ㅇㅏㄸㅏ⌫") == "아[ㄸ]"
+  expect typed("가ㄴㅏ⌫") == "가[ㄴ]"
+  expect typed("ㄱㅏ⎙ㄴㅏ⌫") == "가[ㄴ]"
+}
+
+test "outside a run, backspace deletes a whole character" {
+  expect typed("ㄷㅏㄹㄱㅣ⎙⌫") == "달"
+  expect typed("ㄷㅏㄹ ⌫ㄱ") == "달[ㄱ]"
+  expect typed("ㄷㅏㄹ ⌫⌫") == ""
+}
+
+test "a stray letter and a backspace leave no trace, anywhere in a name" {
+  keys = each(
+    "ㄷㅏㄹㄱㄱㅏㄹㅂㅣ",
+    "ㅁㅕㄹㅊㅣㅂㅗㄲㅇㅡㅁ 1/6",
+    "ㄷㅗㅣㄴㅈㅏㅇㅉㅣㄱㅐ",
+    "ㅋㅋㅗㅏㅠㅜㅓ",
+  )
+  var label = Label.new()
+  for key in keys.chars {
+    label.pass(key)
+    for stray in "ㄱㄲㄴㄷㄸㄹㅁㅂㅃㅅㅆㅇㅈㅉㅊㅋㅌㅍㅎㅏㅐㅑㅒㅓㅔㅕㅖㅗㅛㅜㅠㅡㅣ".chars {
+      var mended = copy label
+      _ = mended.after("{stray}⌫")
+      expect mended == label
+    }
+  }
+}
+
 // Returns false if the key doesn't fit.
 fn pass_to_model(edit editor: Editor, key: Char) -> Bool {
   match key {
+    '⌫' => editor.backspace()
     '⎙' => editor.end_run()
     '⌧' => editor = Editor {}
     else => return editor.press(key)
@@ -97,8 +145,8 @@ fn pass_to_both(edit label: Label, edit editor: Editor, key: Char) {
   expect label.shown() == editor.shown()
 }
 
-// The letters that join in the most ways are listed twice, so that they often meet.
-const drawn_keys = "ㄱㄹㅅㅂㅗㅏㅣㄱㄹㅗㅏㅣㄲㄴㄸㅈㅎㅜㅓㅡㅠ1닭고ㅘㄳ⎙⌧".char_list()
+// Backspace and the letters that join in the most ways are repeated, so that they often meet.
+const drawn_keys = "ㄱㄹㅅㅂㅗㅏㅣㄱㄹㅗㅏㅣㄲㄴㄸㅈㅎㅜㅓㅡㅠ1닭고ㅘㄳ⌫⌫⌫⌫⌫⎙⌧".char_list()
 
 type KeyIndex = Int where 0 <= it < drawn_keys.size
 type Room = Int where 0 <= it <= 64
@@ -110,4 +158,13 @@ test "any keys do what the model does, however full the label is" (
   var label = Label.new(), editor = Editor {}
   for key in zeros(64 - room).chars { pass_to_both(edit label, edit editor, key) }
   for index in indexes { pass_to_both(edit label, edit editor, drawn_keys[index]) }
+}
+
+test "the longest run can be taken back to its start" {
+  var label = Label.new(), editor = Editor {}
+  for key in ("ㄱㅗㅏㄹㄱ".repeat(65) + "⌫".repeat(321)).chars {
+    pass_to_both(edit label, edit editor, key)
+  }
+
+  expect label == Label.new()
 }

@@ -31,3 +31,11 @@ pub fn Line.insert(edit self, at: Int, character: Char) {
   @places[at] = character
   @size += 1
 }
+
+pub fn Line.remove(edit self, at: Int) {
+  proved require 0 <= at < @size
+
+  for to in at..@size - 1 { @places[to] = @places[to + 1] }
+  @size -= 1
+  @places[@size] = blank
+}

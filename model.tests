@@ -104,6 +104,10 @@ pub fn Editor.press(edit self, key: Char) -> Bool {
   true
 }
 
+pub fn Editor.backspace(edit self) {
+  if @run.pop() is none { _ = @before.pop() }
+}
+
 pub fn Editor.end_run(edit self) {
   @before += symbols(@run)
   @run.clear()
