@@ -8,7 +8,7 @@ Korean typing for a label printer's C firmware. Pass it one letter or backspace 
 | ㄷ ㅏ ㄹ ㄱ ㅣ | 달 | 기 |
 | ㄱ ㅗ ㅏ Backspace | | 고 |
 
-A label is 280 bytes and a composer is four. The library's code is about 18 KB, and it needs no heap or C library. It builds only for 64-bit processors. NOTES.md says which keypad it assumes, and what happens to lone letters.
+A label is 280 bytes and a composer is four. The library's code is about 19 KB, and it needs no heap or C library. It builds only for 64-bit processors. NOTES.md says which keypad it assumes, and what happens to lone letters.
 
 ## Try it
 This builds the library, and a printer that's simulated in a UTF-8 terminal:
@@ -79,5 +79,5 @@ They all assume a composer that `new` made, that nothing else has written over, 
 
 - **That the proofs' spellings are really Korean's.** Every key is tried in each of the 11,213 states against a separate model, and all 11,172 syllables are typed from C, spelled by their names in Unicode's database.
 - **All of the C in hosts/c/,** so also that the display keeps every letter and that the label matches it. test/hosts.sh types on the printer through a pipe and a terminal, and after each key compares the display and any label with hosts/c/model.py. It also feeds it random bytes and input that has no key, and then does it all again under the sanitizers. Other tests stop the printer with signals, failed reads and writes and a lack of memory, and check what it says and that the terminal is restored. The terminal's bytes are compared, and not how a screen draws them.
-- **The four bytes, the code's size, and doing without a heap or a C library.** test/bare.sh links and runs a caller that has neither, and allows the library 19 KB. It's skipped unless the machine is x86-64 Linux.
+- **The four bytes, the code's size, and doing without a heap or a C library.** test/bare.sh links and runs a caller that has neither, and allows the library 20 KB. It's skipped unless the machine is x86-64 Linux.
 - **This page's commands, its first table and its C example.** test/readme.py runs them as they're written here.

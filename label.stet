@@ -66,6 +66,24 @@ export fn Label.backspace(edit self) {
   @line.remove(at)
 }
 
+// Ends the unfinished syllable, and moves back a character if it can.
+export fn Label.left(edit self) { @move_to(max(@position - 1, 0)) }
+
+// Ends the unfinished syllable, and moves on a character if it can.
+export fn Label.right(edit self) { @move_to(min(@position + 1, @line.size)) }
+
+// Ends the unfinished syllable, and moves to the label's start.
+export fn Label.home(edit self) { @move_to(0) }
+
+// Ends the unfinished syllable, and moves to the label's end.
+export fn Label.end(edit self) { @move_to(@line.size) }
+
+// Ends the unfinished syllable, and removes the character after the cursor if there is one.
+export fn Label.delete(edit self) {
+  @finish()
+  if @position < @line.size { @line.remove(@position) }
+}
+
 // Ends the unfinished syllable just as it's shown. For Print, call this and print the text.
 export fn Label.finish(edit self) { @move_to(@position) }
 

@@ -11,10 +11,16 @@ fn Label.shown(self) -> Text {
   shown
 }
 
-// These signs stand for keys: ⌫ is Backspace, ⎙ is Print and ⌧ is Clear.
+// These signs stand for keys: ⌫ is Backspace, ⌦ is Delete, ← and → are Left and Right, ⇤ and ⇥ are
+// Home and End, ⎙ is Print and ⌧ is Clear.
 fn Label.pass(edit self, key: Char) {
   match key {
     '⌫' => @backspace()
+    '⌦' => @delete()
+    '←' => @left()
+    '→' => @right()
+    '⇤' => @home()
+    '⇥' => @end()
     '⎙' => @finish()
     '⌧' => @clear()
     else => @press(u32(Int(key)))
@@ -121,10 +127,45 @@ test "a stray letter and a backspace leave no trace, anywhere in a name" {
   }
 }
 
+test "the start of a label can be replaced" {
+  var label = label_of("ㅂㅐㅊㅜㄱㅣㅁㅊㅣ 1/6")
+  expect label.after("⎙⇤⌦⌦") == "|김치 1/6"
+  expect label.after("ㅇㅕㄹㅁㅜ") == "열[무]|김치 1/6"
+  expect label.after("⎙") == "열무|김치 1/6"
+}
+
+test "a cursor key ends the syllable, and goes as far as it can" {
+  expect typed("1ㄱㅏ←") == "1|가"
+  expect typed("1ㄱㅏ⇤←") == "|1가"
+  expect typed("1ㄱㅏ⌦") == "1가"
+  expect typed("12⇤ㄱㅏ→") == "가1|2"
+  expect typed("12⇤ㄱㅏ⇥") == "가12"
+  expect typed("12⇤ㄱㅏ⌦") == "가|2"
+  expect typed("12⇤⌫") == "|12"
+}
+
+test "a cursor key that goes nowhere still ends the run" {
+  var label = label_of("ㄷㅏㄹ→ㄱㅣ")
+  expect label.shown() == "달[기]"
+  for shown in ["달[ㄱ]", "달", ""] { expect label.after("⌫") == shown }
+}
+
+test "the text after the cursor counts toward the 64" {
+  var label = label_of(zeros(63) + "⇤ㄱㅏㄴ")
+  expect label.pass('ㅏ') fails :full
+  expect label.after("ㅈ") == "[갅]|" + zeros(63)
+  expect label.after("⌦ㅏ") == "갅[ㅏ]|" + zeros(62)
+}
+
 // Returns false if the key doesn't fit.
 fn pass_to_model(edit editor: Editor, key: Char) -> Bool {
   match key {
     '⌫' => editor.backspace()
+    '⌦' => editor.delete()
+    '←' => editor.move(-1)
+    '→' => editor.move(1)
+    '⇤' => editor.move(-64)
+    '⇥' => editor.move(64)
     '⎙' => editor.end_run()
     '⌧' => editor = Editor {}
     else => return editor.press(key)
@@ -146,7 +187,7 @@ fn pass_to_both(edit label: Label, edit editor: Editor, key: Char) {
 }
 
 // Backspace and the letters that join in the most ways are repeated, so that they often meet.
-const drawn_keys = "ㄱㄹㅅㅂㅗㅏㅣㄱㄹㅗㅏㅣㄲㄴㄸㅈㅎㅜㅓㅡㅠ1닭고ㅘㄳ⌫⌫⌫⌫⌫⎙⌧".char_list()
+const drawn_keys = "ㄱㄹㅅㅂㅗㅏㅣㄱㄹㅗㅏㅣㄲㄴㄸㅈㅎㅜㅓㅡㅠ1닭고ㅘㄳ⌫⌫⌫⌫⌫⌦←→⇤⇥⎙⌧".char_list()
 
 type KeyIndex = Int where 0 <= it < drawn_keys.size
 type Room = Int where 0 <= it <= 64

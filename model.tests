@@ -108,6 +108,20 @@ pub fn Editor.backspace(edit self) {
   if @run.pop() is none { _ = @before.pop() }
 }
 
+// Moves the cursor by up to this many characters, to the left if it's negative.
+pub fn Editor.move(edit self, steps: Int) {
+  @end_run()
+  for _ in 0..steps.abs() {
+    if steps < 0 and @before.pop() is some(passed) { @after.insert(0, passed) }
+    if steps > 0 and not @after.is_empty() { @before.push(@after.remove(0)) }
+  }
+}
+
+pub fn Editor.delete(edit self) {
+  @end_run()
+  if not @after.is_empty() { _ = @after.remove(0) }
+}
+
 pub fn Editor.end_run(edit self) {
   @before += symbols(@run)
   @run.clear()
