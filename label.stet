@@ -66,6 +66,13 @@ export fn Label.backspace(edit self) {
   @line.remove(at)
 }
 
+// Makes the character before the cursor unfinished again, as a new run. It changes nothing if the
+// keypad can't type that character, or if a syllable is unfinished already.
+export fn Label.reopen(edit self) {
+  if @position == 0 or @unfinished() is not none { return }
+  if Block.of(@text()[@position - 1]) is not none { @run_start = @position - 1 }
+}
+
 // Ends the unfinished syllable, and moves back a character if it can.
 export fn Label.left(edit self) { @move_to(max(@position - 1, 0)) }
 

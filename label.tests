@@ -12,7 +12,7 @@ fn Label.shown(self) -> Text {
 }
 
 // These signs stand for keys: ⌫ is Backspace, ⌦ is Delete, ← and → are Left and Right, ⇤ and ⇥ are
-// Home and End, ⎙ is Print and ⌧ is Clear.
+// Home and End, ↺ is Reopen, ⎙ is Print and ⌧ is Clear.
 fn Label.pass(edit self, key: Char) {
   match key {
     '⌫' => @backspace()
@@ -21,6 +21,7 @@ fn Label.pass(edit self, key: Char) {
     '→' => @right()
     '⇤' => @home()
     '⇥' => @end()
+    '↺' => @reopen()
     '⎙' => @finish()
     '⌧' => @clear()
     else => @press(u32(Int(key)))
@@ -157,6 +158,35 @@ test "the text after the cursor counts toward the 64" {
   expect label.after("⌦ㅏ") == "갅[ㅏ]|" + zeros(62)
 }
 
+test "a syllable in the middle can be reopened and mended" {
+  var label = label_of("ㄷㅏㄹㄱㅏㄹㅂㅣ")
+  expect label.after("←") == "달갈|비"
+  expect label.after("←") == "달|갈비"
+  expect label.after("↺") == "[달]|갈비"
+  expect label.after("ㄱ") == "[닭]|갈비"
+  expect label.after("⇥") == "닭갈비"
+  expect label.after("⌫") == "닭갈"
+}
+
+test "a reopened syllable is a run of just its own letters" {
+  var label = label_of("된장1")
+  expect label.after("↺") == "된장1"
+  expect label.after("⌫↺") == "된[장]"
+  for shown in ["된[자]", "된[ㅈ]", "된", ""] { expect label.after("⌫") == shown }
+}
+
+test "reopen takes any lone letter that the keypad can type" {
+  expect typed("ㅘ↺⌫") == "[ㅗ]"
+  expect typed("가ㄴ⎙↺ㅏ⌫") == "가[ㄴ]"
+  expect typed("ㄳ↺") == "ㄳ"
+}
+
+test "reopen changes nothing at the start, or in a run" {
+  expect typed("↺") == ""
+  expect typed("가⇤↺") == "|가"
+  expect typed("ㄱㅣㅁㅏ↺⌫") == "[김]"
+}
+
 // Returns false if the key doesn't fit.
 fn pass_to_model(edit editor: Editor, key: Char) -> Bool {
   match key {
@@ -166,6 +196,7 @@ fn pass_to_model(edit editor: Editor, key: Char) -> Bool {
     '→' => editor.move(1)
     '⇤' => editor.move(-64)
     '⇥' => editor.move(64)
+    '↺' => editor.reopen()
     '⎙' => editor.end_run()
     '⌧' => editor = Editor {}
     else => return editor.press(key)
@@ -187,7 +218,7 @@ fn pass_to_both(edit label: Label, edit editor: Editor, key: Char) {
 }
 
 // Backspace and the letters that join in the most ways are repeated, so that they often meet.
-const drawn_keys = "ㄱㄹㅅㅂㅗㅏㅣㄱㄹㅗㅏㅣㄲㄴㄸㅈㅎㅜㅓㅡㅠ1닭고ㅘㄳ⌫⌫⌫⌫⌫⌦←→⇤⇥⎙⌧".char_list()
+const drawn_keys = "ㄱㄹㅅㅂㅗㅏㅣㄱㄹㅗㅏㅣㄲㄴㄸㅈㅎㅜㅓㅡㅠ1닭고ㅘㄳ⌫⌫⌫⌫⌫⌦←→⇤⇥↺↺⎙⌧".char_list()
 
 type KeyIndex = Int where 0 <= it < drawn_keys.size
 type Room = Int where 0 <= it <= 64

@@ -108,6 +108,24 @@ pub fn Editor.backspace(edit self) {
   if @run.pop() is none { _ = @before.pop() }
 }
 
+pub fn Editor.reopen(edit self) {
+  if not @run.is_empty() { return }
+  @run = keys_for(@before.last() else return)
+  if not @run.is_empty() { _ = @before.pop() }
+}
+
+// Returns the keys that type this character, or nothing if the keypad can't.
+fn keys_for(symbol: Char) -> List<Char> {
+  if initials.has([symbol]) { return [symbol] }
+  if symbol is 'ㅏ'..='ㅣ' { return vowels[Int(symbol) - 0x314F] }
+  if symbol is not '가'..='힣' { return [] }
+
+  jamo = unicode.nfd("{symbol}").char_list().map(each => Int(each))
+  var keys = initials[jamo[0] - 0x1100] + vowels[jamo[1] - 0x1161]
+  if jamo.size == 3 { keys += finals[jamo[2] - 0x11A8] }
+  keys
+}
+
 // Moves the cursor by up to this many characters, to the left if it's negative.
 pub fn Editor.move(edit self, steps: Int) {
   @end_run()

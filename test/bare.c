@@ -88,7 +88,20 @@ static int first_label_failure(void) {
   CHECK(accepts(&label, U'ㅏ') && shows(&label, U"과", 1, 0));
   CHECK(accepts(&label, U'₩') && shows(&label, U"과₩", 2, NONE));
 
-  for (int i = 2; i < hangul_label_capacity; i++) CHECK(accepts(&label, U'0'));
+  hangul_Label_left(&label);
+  hangul_Label_reopen(&label);
+  hangul_Label_backspace(&label);
+  CHECK(shows(&label, U"고₩", 1, 0));
+  hangul_Label_finish(&label);
+  CHECK(shows(&label, U"고₩", 1, NONE));
+  hangul_Label_home(&label);
+  hangul_Label_delete(&label);
+  CHECK(shows(&label, U"₩", 0, NONE));
+  hangul_Label_right(&label);
+  hangul_Label_end(&label);
+  CHECK(shows(&label, U"₩", 1, NONE));
+
+  for (int i = 1; i < hangul_label_capacity; i++) CHECK(accepts(&label, U'0'));
   CHECK(refuses_as(&label, U'ㄱ', hangul_LabelRefusal_full));
   CHECK(refuses_as(&label, 0x7, hangul_LabelRefusal_bad_key));
   hangul_Label_clear(&label);
