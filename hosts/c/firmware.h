@@ -10,18 +10,20 @@
 enum { KEY_BACKSPACE = 0x110000, KEY_PRINT, KEY_CLEAR };
 
 typedef struct {
-  uint32_t *text;  // The finished text, as code points.
-  size_t size, capacity;
-  hangul_Composer composer;
+  hangul_Label label;
 } Firmware;
+
+typedef struct {
+  hangul_CharSlice text;
+  hangul_IntOrNone unfinished;  // The index of the character that's still being built.
+  bool was_full;                // The last key didn't fit.
+} Display;
 
 void firmware_start(Firmware *firmware);
 void firmware_key(Firmware *firmware, uint32_t key);
-void firmware_stop(Firmware *firmware);
 
 // The hardware provides these.
-void display_show(const uint32_t *text, size_t size, hangul_CharOrNone building);
+void display_show(const Display *display);
 void print_head_print(const uint32_t *text, size_t size);
-_Noreturn void halt(const char *reason);
 
 #endif

@@ -37,31 +37,52 @@ class Printer:
     def __init__(self):
         self.text = ""  # What's finished.
         self.keys = ""  # The keys of the unfinished block.
+        self.history = []  # What those two were before each letter of the run.
+        self.was_full = False
 
     @property
     def building(self):
         return BLOCKS[self.keys]
 
+    @property
+    def whole(self):
+        return self.text + self.building
+
+    def trace(self):
+        """Returns the lines that the trace has for the last key, after any label."""
+        building = f"[{self.building}]" if self.building else ""
+        return ["full"] * self.was_full + ["display: " + self.text + building]
+
     def press(self, key):
         """Returns the label that this key prints, if it prints one."""
+        before = self.text, self.keys, self.history
+        self.obey(key)
+        self.was_full = len(self.whole) > 64
+        if self.was_full:
+            self.text, self.keys, self.history = before
+        return self.whole if key == PRINT and self.whole else None
+
+    def obey(self, key):
         if key in LETTERS:
             self.type_letter(key)
-        elif key in MARKS:
-            self.text, self.keys = self.text + self.building + key, ""
-        elif key == BACKSPACE and self.keys:
-            self.keys = self.keys[:-1]
+        elif key == BACKSPACE and self.history:
+            self.text, self.keys = self.history.pop()
+        else:
+            self.text, self.keys, self.history = self.text + self.building, "", []
+            self.edit_finished_text(key)
+
+    def edit_finished_text(self, key):
+        if key in MARKS:
+            self.text += key
         elif key == BACKSPACE:
             self.text = self.text[:-1]
         elif key == CLEAR:
-            self.text, self.keys = "", ""
-        elif key == PRINT:
-            self.text, self.keys = self.text + self.building, ""
-            return self.text or None
-        else:
+            self.text = ""
+        elif key != PRINT:
             raise ValueError(f"the keypad has no {key!r}")
-        return None
 
     def type_letter(self, letter):
+        self.history = self.history + [(self.text, self.keys)]
         keys = self.keys + letter
         if keys not in BLOCKS:
             # A new block begins at this letter, or at the consonant just before a vowel.

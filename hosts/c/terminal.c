@@ -37,7 +37,7 @@ static void close_panel(void) {
   fflush(stdout);
 }
 
-void halt(const char *reason) {
+static _Noreturn void halt(const char *reason) {
   close_panel();  // This comes first, or it would wipe out the reason.
   fprintf(stderr, "printer: %s\n", reason);
   exit(1);
@@ -65,15 +65,19 @@ static void put_text(const uint32_t *text, size_t size) {
   for (size_t i = 0; i < size; i++) put_character(text[i]);
 }
 
-static void draw_panel(const uint32_t *text, size_t size, hangul_CharOrNone building) {
+// Puts one of the display's characters, between these marks if it's the unfinished one.
+static void put_marked(const Display *display, size_t at, const char *open, const char *close) {
+  bool is_unfinished = display->unfinished.is_some && (size_t)display->unfinished.value == at;
+  if (is_unfinished) fputs(open, stdout);
+  put_character(display->text.data[at]);
+  if (is_unfinished) fputs(close, stdout);
+}
+
+static void draw_panel(const Display *display) {
   printf(CLEAR_SCREEN "%s  Display: ", legend);
-  put_text(text, size);
-  if (building.is_some) {
-    fputs(UNDERLINE, stdout);
-    put_character(building.value);
-    fputs(NORMAL, stdout);
-  }
+  for (size_t at = 0; at < display->text.size; at++) put_marked(display, at, UNDERLINE, NORMAL);
   fputs(SAVE_CURSOR, stdout);
+  if (display->was_full) fputs("\n  The label is full.", stdout);
   if (label_count > 0) {
     printf("\n\n  Label %zu: " REVERSE " ", label_count);
     put_text(last_label, last_label_size);
@@ -82,20 +86,16 @@ static void draw_panel(const uint32_t *text, size_t size, hangul_CharOrNone buil
   fputs(RESTORE_CURSOR, stdout);
 }
 
-static void trace_display(const uint32_t *text, size_t size, hangul_CharOrNone building) {
+static void trace_display(const Display *display) {
+  if (display->was_full) puts("full");
   fputs("display: ", stdout);
-  put_text(text, size);
-  if (building.is_some) {
-    putchar('[');
-    put_character(building.value);
-    putchar(']');
-  }
+  for (size_t at = 0; at < display->text.size; at++) put_marked(display, at, "[", "]");
   putchar('\n');
 }
 
-void display_show(const uint32_t *text, size_t size, hangul_CharOrNone building) {
-  if (mode == PANEL) draw_panel(text, size, building);
-  if (mode == TRACE) trace_display(text, size, building);
+void display_show(const Display *display) {
+  if (mode == PANEL) draw_panel(display);
+  if (mode == TRACE) trace_display(display);
   flush_output();
 }
 
@@ -159,7 +159,6 @@ int main(int argc, char **argv) {
   Firmware firmware;
   firmware_start(&firmware);
   for (uint32_t key; keypad_read(&key);) firmware_key(&firmware, key);
-  firmware_stop(&firmware);
 
   if (ferror(stdin)) fail();
   close_panel();

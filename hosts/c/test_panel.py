@@ -18,11 +18,12 @@ CLEAR_SCREEN, SAVE_CURSOR, RESTORE_CURSOR = "\x1b[H\x1b[J", "\x1b7", "\x1b8"
 UNDERLINE, REVERSE, NORMAL = "\x1b[4m", "\x1b[7m", "\x1b[0m"
 
 
-def panel(text="", building="", label_count=0, label=""):
+def panel(text="", building="", label_count=0, label="", *, was_full=False):
     """Returns what should be drawn below the legend."""
     underlined = UNDERLINE + building + NORMAL if building else ""
     printed = f"\r\n\r\n  Label {label_count}: {REVERSE} {label} {NORMAL}" if label_count else ""
-    return f"  Display: {text}{underlined}{SAVE_CURSOR}{printed}{RESTORE_CURSOR}"
+    full = "\r\n  The label is full." if was_full else ""
+    return f"  Display: {text}{underlined}{SAVE_CURSOR}{full}{printed}{RESTORE_CURSOR}"
 
 
 class PanelTest(unittest.TestCase):
@@ -88,6 +89,13 @@ class PanelTest(unittest.TestCase):
         self.assertEqual(self.type("ekfr\b" + ENTER), panel("달", "", 2, "달"))
         self.quit()
 
+    def test_it_says_that_the_label_is_full_until_the_next_key(self):
+        zeros = "0" * 63
+        self.assertEqual(self.type(zeros + "rks"), panel(zeros, "간"))
+        self.assertEqual(self.press("k"), panel(zeros, "간", was_full=True))
+        self.assertEqual(self.press("w"), panel(zeros, "갅"))
+        self.quit()
+
     def test_a_control_character_that_has_no_key_is_ignored(self):
         keys = CTRL_C + CTRL_D + ENTER + PRINT + CLEAR + "\b"
         for control in [chr(code) for code in range(32) if chr(code) not in keys]:
@@ -122,8 +130,8 @@ class PanelTest(unittest.TestCase):
         for count, key in enumerate(keys, 1):
             if label := printer.press(key):
                 label_count, last_label = label_count + 1, label
-            self.assertEqual(self.press(ENTER if key == PRINT else key),
-                             panel(printer.text, printer.building, label_count, last_label), f"at key {count}")
+            wanted = panel(printer.text, printer.building, label_count, last_label, was_full=printer.was_full)
+            self.assertEqual(self.press(ENTER if key == PRINT else key), wanted, f"at key {count}")
         self.quit()
 
 

@@ -32,14 +32,25 @@ class PrinterTest(unittest.TestCase):
         for count, key in enumerate(keys, 1):
             label = printer.press(key)
             wanted = ["label: " + label] if label else []
-            wanted.append("display: " + printer.text + (f"[{printer.building}]" if printer.building else ""))
+            wanted += printer.trace()
             self.assertEqual([next(lines, None) for _ in wanted], wanted,
                              f"at key {count}, the last of {keys[max(count - 12, 0):count]!r}")
         self.assertEqual(list(lines), [])
 
     def test_the_display_follows_each_key(self):
-        shown = ["", "[ㄱ]", "[가]", "[간]", "가[나]", "가[ㄴ]", "가", "", ""]
-        self.assertEqual(run("ㄱㅏㄴㅏ" + BACKSPACE * 4, "--trace"), ["display: " + text for text in shown])
+        shown = ["", "[ㄱ]", "[가]", "[간]", "가[나]", "[간]", "[가]", "[ㄱ]", "", ""]
+        self.assertEqual(run("ㄱㅏㄴㅏ" + BACKSPACE * 5, "--trace"), ["display: " + text for text in shown])
+
+    def test_backspace_undoes_a_stray_vowel(self):
+        self.assertEqual(labels("ㄱㅣㅁㅏ" + BACKSPACE + "ㅊㅣ\n"), ["김치"])
+
+    def test_the_trace_says_when_a_key_does_not_fit(self):
+        zeros = "0" * 63
+        self.assertEqual(run(zeros + "ㄱㅏㄴㅏ ㅈ\n", "--trace")[66:], [
+            f"display: {zeros}[간]", "full", f"display: {zeros}[간]", "full", f"display: {zeros}[간]",
+            f"display: {zeros}[갅]", f"label: {zeros}갅", f"display: {zeros}갅",
+        ])
+        self.assertEqual(run(zeros + "ㄱㅏㄴㅏ ㅈ\n"), [f"label: {zeros}갅"])
 
     def test_only_the_second_of_a_pair_moves(self):
         self.assertEqual(labels("ㄷㅏㄹㄱㅣ\n"), ["달기"])
@@ -97,6 +108,9 @@ class PrinterTest(unittest.TestCase):
             if key == PRINT and shown:
                 self.assertEqual(next(lines), "label: " + shown)
             display = next(lines)
+            if display == "full":
+                self.assertEqual(len(shown), 64)
+                display = next(lines)
             self.assertTrue(display.startswith("display: "))
             if key == PRINT:
                 self.assertEqual(display, "display: " + shown)
@@ -126,16 +140,18 @@ class PrinterTest(unittest.TestCase):
                 self.assert_follows_the_model(model.drawn_keys(30_000, seed, **weights))
 
     def test_a_long_label_can_be_erased_and_typed_again(self):
-        # The firmware's text outgrows its room several times.
+        # Most of these keys don't fit, and Backspace goes on past the start.
         self.assert_follows_the_model(("ㄷㅏㄹㄱ" * 300 + PRINT + BACKSPACE * 310 + PRINT) * 2)
 
     def test_every_syllable_can_be_typed_before_every_initial(self):
         followers = "가까나다따라마바빠사싸아자짜차카타파하"
         text = "".join(syllable + follower for syllable in SPELLINGS for follower in followers)
-        [label] = labels("".join(SPELLINGS[syllable] for syllable in text) + PRINT)
-        self.assertEqual(len(label), len(text))
-        for at, (printed, wanted) in enumerate(zip(label, text)):
-            self.assertEqual(printed, wanted, at)
+        # Each label begins with the last syllable of the one before, so that no pair is missed.
+        parts = [text[at:at + 64] for at in range(0, len(text), 63)]
+        printed = labels("".join("".join(map(SPELLINGS.get, part)) + PRINT + CLEAR for part in parts))
+        self.assertEqual(len(printed), len(parts))
+        for label, wanted in zip(printed, parts):
+            self.assertEqual(label, wanted)
 
 
 if __name__ == "__main__":

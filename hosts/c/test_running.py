@@ -81,12 +81,12 @@ class EndingTest(RunningTest):
         printer = self.start([SCARCE_PRINTER], stdin=terminal, stdout=terminal, stderr=terminal,
                              env={"ALLOCATIONS": "0"})
         self.read_through(typist, "Display: ")
-        typist.write(b"1")
+        typist.write(("1" + ENTER).encode())
         self.assertEqual(self.screen_after_failure(printer, typist, terminal), "printer: out of memory\r\n")
 
     def test_whichever_allocation_fails_the_reason_stays_on_the_screen(self):
-        # Each step's last key needs memory: for the text, a label, more text and a longer label.
-        steps = ["1", ENTER, "2" * 32, ENTER]
+        # Each step's last key needs memory: for a label, and for a longer one.
+        steps = ["1" + ENTER, "2" * 32 + ENTER]
         for allowed in range(len(steps)):
             with self.subTest(allowed=allowed):
                 typist, terminal = self.open_terminal()
@@ -177,8 +177,8 @@ class KeypadTest(RunningTest):
                     if label := wanted.press(key):
                         self.assertEqual(self.read_line(output), "label: " + label)
                     if is_traced:
-                        building = f"[{wanted.building}]" if wanted.building else ""
-                        self.assertEqual(self.read_line(output), "display: " + wanted.text + building)
+                        for line in wanted.trace():
+                            self.assertEqual(self.read_line(output), line)
 
                 typist.write(quit_key.encode())
                 self.assertEqual(printer.wait(timeout=30), 0)
