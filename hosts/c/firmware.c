@@ -4,6 +4,7 @@
 static void refresh_display(const hangul_Label *label, bool was_full) {
   display_show(&(Display){
       .text = hangul_Label_text(label),
+      .cursor = hangul_Label_cursor(label),
       .unfinished = hangul_Label_unfinished(label),
       .was_full = was_full,
   });
@@ -32,6 +33,12 @@ void firmware_key(Firmware *firmware, uint32_t key) {
     case KEY_BACKSPACE: hangul_Label_backspace(label); break;
     case KEY_PRINT: print(label); break;
     case KEY_CLEAR: hangul_Label_clear(label); break;
+    case KEY_LEFT: hangul_Label_left(label); break;
+    case KEY_RIGHT: hangul_Label_right(label); break;
+    case KEY_HOME: hangul_Label_home(label); break;
+    case KEY_END: hangul_Label_end(label); break;
+    case KEY_DELETE: hangul_Label_delete(label); break;
+    case KEY_REOPEN: hangul_Label_reopen(label); break;
     default: was_full = is_full(hangul_Label_press(label, key));
   }
   refresh_display(label, was_full);

@@ -7,7 +7,10 @@
 #include "hangul.h"
 
 // Any other key is the code point of a letter, a digit, a space or a punctuation mark.
-enum { KEY_BACKSPACE = 0x110000, KEY_PRINT, KEY_CLEAR };
+enum {
+  KEY_BACKSPACE = 0x110000, KEY_PRINT, KEY_CLEAR,
+  KEY_LEFT, KEY_RIGHT, KEY_HOME, KEY_END, KEY_DELETE, KEY_REOPEN,
+};
 
 typedef struct {
   hangul_Label label;
@@ -15,6 +18,7 @@ typedef struct {
 
 typedef struct {
   hangul_CharSlice text;
+  size_t cursor;                // The number of characters before the cursor.
   hangul_IntOrNone unfinished;  // The index of the character that's still being built.
   bool was_full;                // The last key didn't fit.
 } Display;

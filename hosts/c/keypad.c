@@ -2,16 +2,29 @@
 
 #include <poll.h>
 #include <stdio.h>
+#include <string.h>
 #include <unistd.h>
 #include <wchar.h>
 #include "firmware.h"
 
-enum { CTRL_C = 3, CTRL_D = 4, CTRL_U = 21, ESCAPE = 27, DELETE = 127 };
-enum { ESCAPE_WAIT_MS = 100 };
+enum { CTRL_C = 3, CTRL_D = 4, CTRL_R = 18, CTRL_U = 21, ESCAPE = 27, DELETE = 127 };
+enum { ESCAPE_WAIT_MS = 100, KEPT_BYTES = 4 };
 
 // The letters that the standard two-set layout puts on the keys a to z.
 static const wchar_t plain[] = L"ㅁㅠㅊㅇㄷㄹㅎㅗㅑㅓㅏㅣㅡㅜㅐㅔㅂㄱㄴㅅㅕㅍㅈㅌㅛㅋ";
 static const wchar_t shifted[] = L"ㅁㅠㅊㅇㄸㄹㅎㅗㅑㅓㅏㅣㅡㅜㅒㅖㅃㄲㄴㅆㅕㅍㅉㅌㅛㅋ";
+
+// What terminals send after Escape for the keys that the keypad has.
+static const struct {
+  char bytes[KEPT_BYTES];
+  uint32_t key;
+} sequences[] = {
+    {"[D", KEY_LEFT},  {"OD", KEY_LEFT},
+    {"[C", KEY_RIGHT}, {"OC", KEY_RIGHT},
+    {"[H", KEY_HOME},  {"OH", KEY_HOME}, {"[1~", KEY_HOME}, {"[7~", KEY_HOME},
+    {"[F", KEY_END},   {"OF", KEY_END},  {"[4~", KEY_END},  {"[8~", KEY_END},
+    {"[3~", KEY_DELETE},
+};
 
 // Returns the keypad's key for a character from the terminal, or 0 if it has none.
 static uint32_t key_for(wint_t typed) {
@@ -19,6 +32,7 @@ static uint32_t key_for(wint_t typed) {
   if (typed >= 'A' && typed <= 'Z') return shifted[typed - 'A'];
   if (typed == '\b' || typed == DELETE) return KEY_BACKSPACE;
   if (typed == '\n') return KEY_PRINT;
+  if (typed == CTRL_R) return KEY_REOPEN;
   if (typed == CTRL_U) return KEY_CLEAR;
   if (typed >= ' ' && typed <= '~') return typed;
   if (wcschr(plain, typed) || wcschr(shifted, typed)) return typed;
@@ -53,18 +67,35 @@ static int next_byte_of_key(void) {
   return getchar();
 }
 
-// A terminal sends an arrow or a function key as Escape and then something like "[A", which would
-// otherwise be typed.
-static void skip_escape_sequence(void) {
+static uint32_t key_for_sequence(const char *bytes) {
+  for (size_t i = 0; i < sizeof sequences / sizeof *sequences; i++) {
+    if (strcmp(sequences[i].bytes, bytes) == 0) return sequences[i].key;
+  }
+  return 0;
+}
+
+// Adds a byte to a string if there's room. What's cut off is too long to be in `sequences` anyway.
+static void keep(char kept[static KEPT_BYTES + 1], int byte) {
+  size_t size = strlen(kept);
+  if (size < KEPT_BYTES) kept[size] = byte;
+}
+
+// A terminal sends an arrow or a function key as Escape and then something like "[A". This reads
+// all of that, so that none of it is typed, and returns the keypad's key, or 0 if it has none.
+static uint32_t read_escape_sequence(void) {
+  char kept[KEPT_BYTES + 1] = "";
   int byte = next_byte_of_key();
   if (byte == '[' || byte == 'O') {
-    byte = next_byte_of_key();
-    if (byte == '[') byte = next_byte_of_key();  // The Linux console sends F1 as "[[A".
-    while (byte >= ' ' && byte < '@' && byte != '$') byte = next_byte_of_key();
-    if (byte >= '@' && byte <= '~') return;
-    if (byte == '$') return;  // rxvt sends Shift-Delete as "[3$".
+    // The Linux console sends F1 as "[[A", and rxvt sends Shift-Delete as "[3$".
+    do {
+      keep(kept, byte);
+      byte = next_byte_of_key();
+    } while ((byte == '[' && kept[1] == 0) || (byte >= ' ' && byte < '@' && byte != '$'));
+    keep(kept, byte);
+    if ((byte >= '@' && byte <= '~') || byte == '$') return key_for_sequence(kept);
   }
   ungetc(byte, stdin);
+  return 0;
 }
 
 void keypad_start(void) {
@@ -76,8 +107,7 @@ bool keypad_read(uint32_t *key) {
   do {
     wint_t typed = read_character();
     if (typed == WEOF || typed == CTRL_C || typed == CTRL_D) return false;
-    if (typed == ESCAPE) skip_escape_sequence();
-    *key = key_for(typed);
+    *key = typed == ESCAPE ? read_escape_sequence() : key_for(typed);
   } while (*key == 0);
   return true;
 }

@@ -7,7 +7,19 @@ import random
 import string
 import unicodedata
 
-BACKSPACE, PRINT, CLEAR = "\x7f", "\n", "\x15"
+BACKSPACE, PRINT, CLEAR, REOPEN = "\x7f", "\n", "\x15", "\x12"
+
+# Each of these stands for a key that a terminal sends as several bytes. See `sent`.
+LEFT, RIGHT, HOME, END, DELETE = "←→⇤⇥⌦"
+SEQUENCES = {
+    LEFT: ["\x1b[D", "\x1bOD"],
+    RIGHT: ["\x1b[C", "\x1bOC"],
+    HOME: ["\x1b[H", "\x1bOH", "\x1b[1~", "\x1b[7~"],
+    END: ["\x1b[F", "\x1bOF", "\x1b[4~", "\x1b[8~"],
+    DELETE: ["\x1b[3~"],
+}
+EDITS = LEFT + RIGHT + HOME + END + DELETE + REOPEN
+
 CONSONANTS = "ㄱㄲㄴㄷㄸㄹㅁㅂㅃㅅㅆㅇㅈㅉㅊㅋㅌㅍㅎ"
 VOWELS = "ㅏㅐㅑㅒㅓㅔㅕㅖㅗㅛㅜㅠㅡㅣ"
 LETTERS = CONSONANTS + VOWELS
@@ -31,13 +43,20 @@ SPELLINGS = {chr(code): keys_for(chr(code)) for code in range(0xAC00, 0xD7A4)}
 BLOCKS = {"": ""}
 BLOCKS.update({keys_for(letter): letter for letter in LETTERS + "ㅘㅙㅚㅝㅞㅟㅢ"})
 BLOCKS.update({keys: syllable for syllable, keys in SPELLINGS.items()})
+KEYS = {block: keys for keys, block in BLOCKS.items()}
+
+
+def sent(keys):
+    """Returns what a terminal sends for these keys."""
+    return "".join(SEQUENCES.get(key, [key])[0] for key in keys)
 
 
 class Printer:
     def __init__(self):
-        self.text = ""  # What's finished.
+        self.text = ""  # What's finished before the cursor.
         self.keys = ""  # The keys of the unfinished block.
         self.history = []  # What those two were before each letter of the run.
+        self.after = ""  # What's after the cursor.
         self.was_full = False
 
     @property
@@ -46,12 +65,13 @@ class Printer:
 
     @property
     def whole(self):
-        return self.text + self.building
+        return self.text + self.building + self.after
 
     def trace(self):
         """Returns the lines that the trace has for the last key, after any label."""
         building = f"[{self.building}]" if self.building else ""
-        return ["full"] * self.was_full + ["display: " + self.text + building]
+        after = "|" + self.after if self.after else ""
+        return ["full"] * self.was_full + ["display: " + self.text + building + after]
 
     def press(self, key):
         """Returns the label that this key prints, if it prints one."""
@@ -67,6 +87,11 @@ class Printer:
             self.type_letter(key)
         elif key == BACKSPACE and self.history:
             self.text, self.keys = self.history.pop()
+        elif key == REOPEN:
+            if not self.keys and self.text[-1:] in KEYS:
+                self.text, letters = self.text[:-1], KEYS[self.text[-1:]]
+                for letter in letters:
+                    self.type_letter(letter)
         else:
             self.text, self.keys, self.history = self.text + self.building, "", []
             self.edit_finished_text(key)
@@ -77,7 +102,12 @@ class Printer:
         elif key == BACKSPACE:
             self.text = self.text[:-1]
         elif key == CLEAR:
-            self.text = ""
+            self.text, self.after = "", ""
+        elif key == DELETE:
+            self.after = self.after[1:]
+        elif key in SEQUENCES:
+            cursor = {LEFT: max(len(self.text) - 1, 0), RIGHT: len(self.text) + 1, HOME: 0, END: 64}[key]
+            self.text, self.after = self.whole[:cursor], self.whole[cursor:]
         elif key != PRINT:
             raise ValueError(f"the keypad has no {key!r}")
 
@@ -92,9 +122,9 @@ class Printer:
         self.keys = keys
 
 
-def drawn_keys(count, seed, *, letters, marks, backspaces, prints, clears):
+def drawn_keys(count, seed, *, letters, marks, backspaces, prints, clears, edits):
     """Draws keys at random, with a weight for each kind. Half of the letters are vowels."""
-    kinds = [CONSONANTS, VOWELS, MARKS, BACKSPACE, PRINT, CLEAR]
-    weights = [letters / 2, letters / 2, marks, backspaces, prints, clears]
+    kinds = [CONSONANTS, VOWELS, MARKS, BACKSPACE, PRINT, CLEAR, EDITS]
+    weights = [letters / 2, letters / 2, marks, backspaces, prints, clears, edits]
     draw = random.Random(seed)
     return "".join(draw.choice(kind) for kind in draw.choices(kinds, weights, k=count))

@@ -20,7 +20,8 @@ static const char legend[] =
     "  qㅂ wㅈ eㄷ rㄱ tㅅ yㅛ uㅕ iㅑ oㅐ pㅔ     Qㅃ Wㅉ Eㄸ Rㄲ Tㅆ Oㅒ Pㅖ\n"
     "   aㅁ sㄴ dㅇ fㄹ gㅎ hㅗ jㅓ kㅏ lㅣ\n"
     "     zㅋ xㅌ cㅊ vㅍ bㅠ nㅜ mㅡ\n\n"
-    "  Enter prints, Backspace undoes, Ctrl-U clears and Ctrl-D quits.\n\n";
+    "  Enter prints, Backspace undoes, Ctrl-U clears and Ctrl-D quits.\n"
+    "  Left, Right, Home, End and Delete edit, and Ctrl-R reopens a syllable.\n\n";
 
 // A terminal gets a panel that's redrawn at each key. A pipe gets a line for each label, and a trace
 // adds one for each key.
@@ -75,8 +76,11 @@ static void put_marked(const Display *display, size_t at, const char *open, cons
 
 static void draw_panel(const Display *display) {
   printf(CLEAR_SCREEN "%s  Display: ", legend);
-  for (size_t at = 0; at < display->text.size; at++) put_marked(display, at, UNDERLINE, NORMAL);
-  fputs(SAVE_CURSOR, stdout);
+  for (size_t at = 0; at < display->text.size; at++) {
+    if (at == display->cursor) fputs(SAVE_CURSOR, stdout);
+    put_marked(display, at, UNDERLINE, NORMAL);
+  }
+  if (display->cursor == display->text.size) fputs(SAVE_CURSOR, stdout);
   if (display->was_full) fputs("\n  The label is full.", stdout);
   if (label_count > 0) {
     printf("\n\n  Label %zu: " REVERSE " ", label_count);
@@ -89,7 +93,10 @@ static void draw_panel(const Display *display) {
 static void trace_display(const Display *display) {
   if (display->was_full) puts("full");
   fputs("display: ", stdout);
-  for (size_t at = 0; at < display->text.size; at++) put_marked(display, at, "[", "]");
+  for (size_t at = 0; at < display->text.size; at++) {
+    if (at == display->cursor) putchar('|');
+    put_marked(display, at, "[", "]");
+  }
   putchar('\n');
 }
 

@@ -10,7 +10,7 @@ import time
 import unittest
 
 import model
-from model import BACKSPACE, CLEAR, PRINT
+from model import BACKSPACE, CLEAR, PRINT, REOPEN
 
 PRINTER = os.environ["PRINTER"]
 ENTER, CTRL_C, CTRL_D = "\r", "\x03", "\x04"
@@ -18,12 +18,12 @@ CLEAR_SCREEN, SAVE_CURSOR, RESTORE_CURSOR = "\x1b[H\x1b[J", "\x1b7", "\x1b8"
 UNDERLINE, REVERSE, NORMAL = "\x1b[4m", "\x1b[7m", "\x1b[0m"
 
 
-def panel(text="", building="", label_count=0, label="", *, was_full=False):
+def panel(text="", building="", label_count=0, label="", *, after="", was_full=False):
     """Returns what should be drawn below the legend."""
     underlined = UNDERLINE + building + NORMAL if building else ""
     printed = f"\r\n\r\n  Label {label_count}: {REVERSE} {label} {NORMAL}" if label_count else ""
     full = "\r\n  The label is full." if was_full else ""
-    return f"  Display: {text}{underlined}{SAVE_CURSOR}{full}{printed}{RESTORE_CURSOR}"
+    return f"  Display: {text}{underlined}{SAVE_CURSOR}{after}{full}{printed}{RESTORE_CURSOR}"
 
 
 class PanelTest(unittest.TestCase):
@@ -49,7 +49,7 @@ class PanelTest(unittest.TestCase):
 
     def press(self, key):
         """Returns what's drawn below the legend. An echo, or any other stray byte, fails the test."""
-        os.write(self.ours, key.encode())
+        os.write(self.ours, model.sent(key).encode())
         drawn = self.read_through(RESTORE_CURSOR)
         self.assertTrue(drawn.startswith(CLEAR_SCREEN + self.legend), drawn)
         return drawn.removeprefix(CLEAR_SCREEN + self.legend)
@@ -97,13 +97,13 @@ class PanelTest(unittest.TestCase):
         self.quit()
 
     def test_a_control_character_that_has_no_key_is_ignored(self):
-        keys = CTRL_C + CTRL_D + ENTER + PRINT + CLEAR + "\b"
+        keys = CTRL_C + CTRL_D + ENTER + PRINT + CLEAR + REOPEN + "\b"
         for control in [chr(code) for code in range(32) if chr(code) not in keys]:
             self.type(CLEAR + "r")
             self.assertEqual(self.press(control + "k"), panel("", "가"), repr(control))
         self.quit()
 
-    def test_an_arrow_types_nothing(self):
+    def test_up_and_down_type_nothing(self):
         self.press("r")
         self.assertEqual(self.press("\x1b[A" + "\x1bOB" + "k"), panel("", "가"))
         self.quit()
@@ -125,12 +125,13 @@ class PanelTest(unittest.TestCase):
         self.quit()
 
     def test_drawn_keys_follow_the_model(self):
-        keys = model.drawn_keys(5_000, 1, letters=60, marks=6, backspaces=20, prints=8, clears=1)
+        keys = model.drawn_keys(5_000, 1, letters=60, marks=6, backspaces=20, prints=8, clears=1, edits=15)
         printer, label_count, last_label = model.Printer(), 0, ""
         for count, key in enumerate(keys, 1):
             if label := printer.press(key):
                 label_count, last_label = label_count + 1, label
-            wanted = panel(printer.text, printer.building, label_count, last_label, was_full=printer.was_full)
+            wanted = panel(printer.text, printer.building, label_count, last_label,
+                           after=printer.after, was_full=printer.was_full)
             self.assertEqual(self.press(ENTER if key == PRINT else key), wanted, f"at key {count}")
         self.quit()
 

@@ -8,7 +8,8 @@ import subprocess
 import unittest
 
 import model
-from model import BACKSPACE, CLEAR, LETTERS, MARKS, PRINT, SPELLINGS
+from model import BACKSPACE, CLEAR, DELETE, EDITS, END, HOME, LEFT, LETTERS, MARKS, PRINT, REOPEN, RIGHT
+from model import SPELLINGS, sent
 
 PRINTER = os.environ["PRINTER"]
 
@@ -26,7 +27,7 @@ def labels(keys):
 class PrinterTest(unittest.TestCase):
     def assert_follows_the_model(self, keys):
         """Checks the display after each key, and each label."""
-        lines = iter(run(keys, "--trace"))
+        lines = iter(run(sent(keys), "--trace"))
         self.assertEqual(next(lines), "display: ")
         printer = model.Printer()
         for count, key in enumerate(keys, 1):
@@ -74,7 +75,7 @@ class PrinterTest(unittest.TestCase):
         self.assertEqual(labels("r\0\té한😀ㅘ".encode() + b"\xff\xe3\x84k\n\xe3"), ["가"])
 
     def test_no_other_character_in_unicode_is_a_key(self):
-        keys = set(LETTERS + MARKS + string.ascii_letters + BACKSPACE + PRINT + CLEAR + "\b\x03\x04")
+        keys = set(LETTERS + MARKS + string.ascii_letters + BACKSPACE + PRINT + CLEAR + REOPEN + "\b\x03\x04")
         codes = itertools.chain(range(0xD800), range(0xE000, 0x110000))
         others = "".join(chr(code) for code in codes if chr(code) not in keys)
         self.assertEqual(run("r" + others + "k", "--trace"), ["display: ", "display: [ㄱ]", "display: [가]"])
@@ -89,8 +90,35 @@ class PrinterTest(unittest.TestCase):
         self.assertLessEqual(set("".join(printed)), set(model.BLOCKS.values()) | set(MARKS))
         self.assertEqual(printed[-1], "김치")
 
-    def test_arrows_and_function_keys_type_nothing(self):
-        self.assertEqual(labels("r\x1b[A\x1b[1;5C\x1bOP\x1b[3~\x1bk\n\x1b"), ["가"])
+    def test_other_arrows_and_function_keys_type_nothing(self):
+        self.assertEqual(labels("r\x1b[A\x1b[1;5C\x1bOP\x1b[2~\x1bk\n\x1b"), ["가"])
+
+    def test_each_usual_form_of_a_cursor_key_works(self):
+        shown = {LEFT: "1|234", RIGHT: "123|4", HOME: "|1234", END: "1234", DELETE: "12|4"}
+        for key, forms in model.SEQUENCES.items():
+            for form in forms:
+                lines = run("1234" + sent(LEFT * 2) + form, "--trace")
+                self.assertEqual(lines[6:], ["display: 12|34", "display: " + shown[key]], repr(form))
+
+    def test_no_other_sequence_is_a_key(self):
+        # Among these are Ctrl-Left, Shift-Delete, F5 to F8 and the Linux console's F3 and F4.
+        middles = ["", "[", "[3", "1;5", "3;2", "1" * 300 + "3", *map(str, range(40))]
+        others = {f"\x1b{start}{middle}{chr(last)}" for start in "[O" for middle in middles
+                  for last in [ord("$"), *range(ord("@"), ord("~") + 1)] if middle or chr(last) != "["}
+        others -= set(itertools.chain(*model.SEQUENCES.values()))
+        self.assertEqual(run("r" + "".join(sorted(others)) + "k", "--trace"),
+                         ["display: ", "display: [ㄱ]", "display: [가]"])
+
+    def test_a_label_can_be_mended_and_printed_again(self):
+        keys = "qocnrlacl 1/6\n" + HOME + DELETE * 2 + "dufan\n"
+        self.assertEqual(labels(sent(keys)), ["배추김치 1/6", "열무김치 1/6"])
+        self.assertEqual(run(sent(keys), "--trace")[-3:],
+                         ["display: 열[무]|김치 1/6", "label: 열무김치 1/6", "display: 열무|김치 1/6"])
+
+    def test_ctrl_r_reopens_a_syllable(self):
+        lines = run(sent("ekfrkfql" + LEFT * 2 + REOPEN + "r" + END + BACKSPACE), "--trace")
+        shown = ["달갈|비", "달|갈비", "[달]|갈비", "[닭]|갈비", "닭갈비", "닭갈"]
+        self.assertEqual(lines[9:], ["display: " + text for text in shown])
 
     def test_the_linux_consoles_function_keys_type_nothing(self):
         self.assertEqual(labels("r\x1b[[A\x1b[[Ek\n"), ["가"])
@@ -99,12 +127,13 @@ class PrinterTest(unittest.TestCase):
         self.assertEqual(labels("r\x1b[3$k\x1b[23$s\n"), ["간"])
 
     def test_a_label_is_what_was_on_the_display(self):
-        keys = list("rsefaqtRTEdwgkohjnplm 1") + [BACKSPACE] * 4 + [PRINT] * 4 + [CLEAR]
+        keys = list("rsefaqtRTEdwgkohjnplm 1") + [BACKSPACE] * 4 + [PRINT] * 4 + [CLEAR] + list(EDITS)
         pressed = random.Random(1).choices(keys, k=50_000)
-        lines = iter(run("".join(pressed), "--trace"))
+        lines = iter(run(sent(pressed), "--trace"))
         display = next(lines)
         for key in pressed:
             shown = display.removeprefix("display: ").replace("[", "").replace("]", "")
+            with_cursor, shown = shown, shown.replace("|", "")
             if key == PRINT and shown:
                 self.assertEqual(next(lines), "label: " + shown)
             display = next(lines)
@@ -113,7 +142,7 @@ class PrinterTest(unittest.TestCase):
                 display = next(lines)
             self.assertTrue(display.startswith("display: "))
             if key == PRINT:
-                self.assertEqual(display, "display: " + shown)
+                self.assertEqual(display, "display: " + with_cursor)
 
     def test_every_short_run_of_keys_follows_the_model(self):
         # These letters make a compound vowel and a paired final.
@@ -123,17 +152,23 @@ class PrinterTest(unittest.TestCase):
                 runs = itertools.product(keys, repeat=length)
                 self.assert_follows_the_model("".join(start + "".join(each) + CLEAR for each in runs))
 
+    def test_every_short_run_of_edits_follows_the_model(self):
+        runs = itertools.product("ㄱㅏ1" + BACKSPACE + PRINT + EDITS, repeat=4)
+        self.assert_follows_the_model("".join("ㄷㅏㄹㄱㅗㅏ" + "".join(each) + CLEAR for each in runs))
+
     def test_every_key_follows_the_model_in_every_kind_of_block(self):
         blocks = ["", "ㄱ", "ㅗ", "ㅗㅏ", "ㄱㅗ", "ㄱㅗㅏ", "ㄱㅗㄹ", "ㄱㅗㄲ", "ㄱㅗㅏㄹㄱ"]
-        keys = LETTERS + MARKS + BACKSPACE + PRINT + CLEAR
+        keys = LETTERS + MARKS + BACKSPACE + PRINT + CLEAR + EDITS
         self.assert_follows_the_model(
             "".join("ㅁㅜ " + block + key + PRINT + CLEAR for block in blocks for key in keys))
 
     def test_drawn_keys_follow_the_model(self):
         typists = {
-            "short labels": dict(letters=20, marks=3, backspaces=4, prints=3, clears=1),
-            "many corrections": dict(letters=10, marks=1, backspaces=10, prints=1, clears=0.1),
-            "long labels": dict(letters=400, marks=40, backspaces=100, prints=10, clears=1),
+            "short labels": dict(letters=20, marks=3, backspaces=4, prints=3, clears=1, edits=0),
+            "many corrections": dict(letters=10, marks=1, backspaces=10, prints=1, clears=0.1, edits=0),
+            "long labels": dict(letters=400, marks=40, backspaces=100, prints=10, clears=1, edits=0),
+            "much mending": dict(letters=20, marks=2, backspaces=6, prints=1, clears=0.5, edits=12),
+            "mending full labels": dict(letters=40, marks=4, backspaces=8, prints=1, clears=0, edits=12),
         }
         for seed, (name, weights) in enumerate(typists.items()):
             with self.subTest(name):
