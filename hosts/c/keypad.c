@@ -35,11 +35,12 @@ static uint32_t key_for(wint_t typed) {
   if (typed == CTRL_R) return KEY_REOPEN;
   if (typed == CTRL_U) return KEY_CLEAR;
   if (typed >= ' ' && typed <= '~') return typed;
+  if (typed >= L'가' && typed <= L'힣') return typed;
   if (wcschr(plain, typed) || wcschr(shifted, typed)) return typed;
   return 0;
 }
 
-// Reads a character of UTF-8. Anything beyond ASCII that isn't three bytes long can't be a letter,
+// Reads a character of UTF-8. Anything beyond ASCII that isn't three bytes long can't be Hangul,
 // and comes back as 0.
 static wint_t read_character(void) {
   int byte = getchar();

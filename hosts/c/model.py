@@ -97,7 +97,7 @@ class Printer:
             self.edit_finished_text(key)
 
     def edit_finished_text(self, key):
-        if key in MARKS:
+        if key in MARKS or key in SPELLINGS:
             self.text += key
         elif key == BACKSPACE:
             self.text = self.text[:-1]
@@ -122,9 +122,9 @@ class Printer:
         self.keys = keys
 
 
-def drawn_keys(count, seed, *, letters, marks, backspaces, prints, clears, edits):
+def drawn_keys(count, seed, *, letters, marks, backspaces, prints, clears, edits, syllables=0):
     """Draws keys at random, with a weight for each kind. Half of the letters are vowels."""
-    kinds = [CONSONANTS, VOWELS, MARKS, BACKSPACE, PRINT, CLEAR, EDITS]
-    weights = [letters / 2, letters / 2, marks, backspaces, prints, clears, edits]
+    kinds = [CONSONANTS, VOWELS, MARKS, BACKSPACE, PRINT, CLEAR, EDITS, list(SPELLINGS)]
+    weights = [letters / 2, letters / 2, marks, backspaces, prints, clears, edits, syllables]
     draw = random.Random(seed)
     return "".join(draw.choice(kind) for kind in draw.choices(kinds, weights, k=count))

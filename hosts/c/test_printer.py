@@ -72,10 +72,11 @@ class PrinterTest(unittest.TestCase):
         self.assertEqual(labels("ekfr\b\n"), ["달"])
 
     def test_input_that_has_no_key_is_ignored(self):
-        self.assertEqual(labels("r\0\té한😀ㅘ".encode() + b"\xff\xe3\x84k\n\xe3"), ["가"])
+        self.assertEqual(labels("r\0\té₩😀ㅘ".encode() + b"\xff\xe3\x84k\n\xe3"), ["가"])
 
     def test_no_other_character_in_unicode_is_a_key(self):
         keys = set(LETTERS + MARKS + string.ascii_letters + BACKSPACE + PRINT + CLEAR + REOPEN + "\b\x03\x04")
+        keys.update(SPELLINGS)
         codes = itertools.chain(range(0xD800), range(0xE000, 0x110000))
         others = "".join(chr(code) for code in codes if chr(code) not in keys)
         self.assertEqual(run("r" + others + "k", "--trace"), ["display: ", "display: [ㄱ]", "display: [가]"])
@@ -119,6 +120,16 @@ class PrinterTest(unittest.TestCase):
         lines = run(sent("ekfrkfql" + LEFT * 2 + REOPEN + "r" + END + BACKSPACE), "--trace")
         shown = ["달갈|비", "달|갈비", "[달]|갈비", "[닭]|갈비", "닭갈비", "닭갈"]
         self.assertEqual(lines[9:], ["display: " + text for text in shown])
+
+    def test_a_pasted_name_goes_in_whole(self):
+        self.assertEqual(labels("김치 1/6\n"), ["김치 1/6"])
+        lines = run("된장1" + REOPEN + BACKSPACE + REOPEN + BACKSPACE * 4, "--trace")
+        shown = ["된장1", "된장", "된[장]", "된[자]", "된[ㅈ]", "된", ""]
+        self.assertEqual(lines[4:], ["display: " + text for text in shown])
+
+    def test_every_syllable_can_be_pasted_reopened_and_taken_apart(self):
+        self.assert_follows_the_model(
+            "".join("가" + syllable + REOPEN + BACKSPACE * len(keys) + CLEAR for syllable, keys in SPELLINGS.items()))
 
     def test_the_linux_consoles_function_keys_type_nothing(self):
         self.assertEqual(labels("r\x1b[[A\x1b[[Ek\n"), ["가"])
@@ -167,8 +178,8 @@ class PrinterTest(unittest.TestCase):
             "short labels": dict(letters=20, marks=3, backspaces=4, prints=3, clears=1, edits=0),
             "many corrections": dict(letters=10, marks=1, backspaces=10, prints=1, clears=0.1, edits=0),
             "long labels": dict(letters=400, marks=40, backspaces=100, prints=10, clears=1, edits=0),
-            "much mending": dict(letters=20, marks=2, backspaces=6, prints=1, clears=0.5, edits=12),
-            "mending full labels": dict(letters=40, marks=4, backspaces=8, prints=1, clears=0, edits=12),
+            "much mending": dict(letters=20, marks=2, backspaces=6, prints=1, clears=0.5, edits=12, syllables=3),
+            "mending full labels": dict(letters=40, marks=4, backspaces=8, prints=1, clears=0, edits=12, syllables=3),
         }
         for seed, (name, weights) in enumerate(typists.items()):
             with self.subTest(name):
