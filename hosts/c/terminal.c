@@ -74,11 +74,24 @@ static void put_marked(const Display *display, size_t at, const char *open, cons
   if (is_unfinished) fputs(close, stdout);
 }
 
+// This breaks a long label's row itself, and leaves the last column for the cursor. If the terminal
+// did it, a cursor that belongs at the start of the second row would be left on the first.
 static void draw_panel(const Display *display) {
-  printf(CLEAR_SCREEN "%s  Display: ", legend);
+  enum { SCREEN_COLUMNS = 80 };
+  static const char heading[] = "  Display: ";
+  const int margin = sizeof heading - 1;
+
+  printf(CLEAR_SCREEN "%s%s", legend, heading);
+  int column = margin;
   for (size_t at = 0; at < display->text.size; at++) {
+    int width = display->text.data[at] < 0x80 ? 1 : 2;
+    if (column + width >= SCREEN_COLUMNS) {
+      printf("\n%*s", margin, "");
+      column = margin;
+    }
     if (at == display->cursor) fputs(SAVE_CURSOR, stdout);
     put_marked(display, at, UNDERLINE, NORMAL);
+    column += width;
   }
   if (display->cursor == display->text.size) fputs(SAVE_CURSOR, stdout);
   if (display->was_full) fputs("\n  The label is full.", stdout);

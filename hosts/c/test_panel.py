@@ -7,10 +7,11 @@ import select
 import subprocess
 import termios
 import time
+import unicodedata
 import unittest
 
 import model
-from model import BACKSPACE, CLEAR, PRINT, REOPEN
+from model import BACKSPACE, CLEAR, HOME, PRINT, REOPEN, RIGHT
 
 PRINTER = os.environ["PRINTER"]
 ENTER, CTRL_C, CTRL_D = "\r", "\x03", "\x04"
@@ -18,12 +19,37 @@ CLEAR_SCREEN, SAVE_CURSOR, RESTORE_CURSOR = "\x1b[H\x1b[J", "\x1b7", "\x1b8"
 UNDERLINE, REVERSE, NORMAL = "\x1b[4m", "\x1b[7m", "\x1b[0m"
 
 
+def width(text):
+    return sum(2 if unicodedata.east_asian_width(character) == "W" else 1 for character in text)
+
+
 def panel(text="", building="", label_count=0, label="", *, after="", was_full=False):
     """Returns what should be drawn below the legend."""
-    underlined = UNDERLINE + building + NORMAL if building else ""
+    whole = text + building + after
+    pieces = [*text, *(UNDERLINE + each + NORMAL for each in building), *after, ""]
+    cursor = len(text + building)
+    pieces[cursor] = SAVE_CURSOR + pieces[cursor]
+    if too_far := [at for at in range(len(whole)) if width(whole[:at + 1]) > 68]:
+        pieces.insert(too_far[0], "\r\n" + " " * 11)
     printed = f"\r\n\r\n  Label {label_count}: {REVERSE} {label} {NORMAL}" if label_count else ""
     full = "\r\n  The label is full." if was_full else ""
-    return f"  Display: {text}{underlined}{SAVE_CURSOR}{after}{full}{printed}{RESTORE_CURSOR}"
+    return f"  Display: {''.join(pieces)}{full}{printed}{RESTORE_CURSOR}"
+
+
+def screen(drawn):
+    """Returns the characters that an 80-column terminal shows, by row and column, and its cursor's place."""
+    cells, row, column, cursor = {}, 0, 0, None
+    for piece in re.findall("\x1b[78]|\x1b\\[\\d+m|\r\n|.", drawn):
+        if piece == SAVE_CURSOR:
+            cursor = row, min(column, 79)
+        elif piece == "\r\n":
+            row, column = row + 1, 0
+        elif not piece.startswith("\x1b"):
+            if column + width(piece) > 80:
+                row, column = row + 1, 0
+            cells[row, column] = piece
+            column += width(piece)
+    return cells, cursor
 
 
 class PanelTest(unittest.TestCase):
@@ -96,6 +122,22 @@ class PanelTest(unittest.TestCase):
         self.assertEqual(self.press("w"), panel(zeros, "갅"))
         self.quit()
 
+    def test_the_cursor_is_in_its_true_place_however_long_the_label_is(self):
+        syllables = "".join(chr(0xB000 + 7 * count) for count in range(64))
+        for text in [syllables, "1" + syllables[1:], syllables[:34], "1" + syllables[:34]]:
+            # The end comes first, then every other place, and then a key that may not fit.
+            cells, cursor = screen(self.legend + self.type(CLEAR + text + ENTER))
+            first_row = self.legend.count("\n")
+            places = [min(place for place in cells if place[0] >= first_row and cells[place] == character)
+                      for character in text]
+            self.assertEqual(places, sorted(places))
+            self.assertEqual(cursor, (places[-1][0], places[-1][1] + 2))
+            for key, place in zip(HOME + RIGHT * 63, places):
+                self.assertEqual(screen(self.legend + self.press(key)), (cells, place))
+            last_row, _ = max(screen(self.legend + self.press("2"))[0])
+            self.assertLess(last_row, 24)
+        self.quit()
+
     def test_a_control_character_that_has_no_key_is_ignored(self):
         keys = CTRL_C + CTRL_D + ENTER + PRINT + CLEAR + REOPEN + "\b"
         for control in [chr(code) for code in range(32) if chr(code) not in keys]:
@@ -125,7 +167,8 @@ class PanelTest(unittest.TestCase):
         self.quit()
 
     def test_drawn_keys_follow_the_model(self):
-        keys = model.drawn_keys(5_000, 1, letters=60, marks=6, backspaces=20, prints=8, clears=1, edits=15)
+        keys = model.drawn_keys(5_000, 1, letters=60, marks=6, backspaces=20, prints=8, clears=1, edits=15,
+                                syllables=10)
         printer, label_count, last_label = model.Printer(), 0, ""
         for count, key in enumerate(keys, 1):
             if label := printer.press(key):
