@@ -25,6 +25,7 @@ pub spec fn Block.keys(self) -> [Int] {
 pub fn Block.symbol(self) -> Char? {
   claim spelling.keys_of(result) == @keys()
   claim spelling.has_final(result) == (self is :closed(_, _, _))
+  claim if result is some(shown) { spelling.is_hangul(shown) }
 
   match self {
     :empty => none
@@ -37,6 +38,9 @@ pub fn Block.symbol(self) -> Char? {
 
 // Returns the block that this character shows, if the keypad can type it.
 pub fn Block.of(symbol: Char) -> Block? {
+  claim (result is not none) == spelling.is_hangul(symbol)
+  claim if result is some(block) { block.symbol() == symbol }
+
   if letters.parts_of(symbol) is some((initial, vowel, ending)) {
     final = ending else return :open(initial, vowel)
     return :closed(initial, vowel, final)

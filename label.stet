@@ -3,6 +3,7 @@
 import ./block { Block }
 import ./letters { Letter }
 import ./line { Line }
+import ./spelling { is_hangul }
 
 must not panic
 must terminate
@@ -15,6 +16,7 @@ pub type Label {
   run_start: Size,
   position: Size,
 } where run_start <= position <= line.size
+  claim every at in @run_start..@position { is_hangul(@line.text()[at]) }
 
 // Why a label refused a key.
 pub type LabelRefusal = bad_key | full
@@ -98,6 +100,8 @@ export fn Label.finish(edit self) { @move_to(@position) }
 export fn Label.clear(edit self) { self = Label.new() }
 
 fn Label.type_letter(edit self, letter: Letter) fails LabelRefusal {
+  proved require if letter is :vowel(vowel) { vowel.parts is none }
+
   (finished, building) = @block_before(@position).followed_by(letter)
   shown = building.symbol() else panic("the new letter is in the block")
   if @unfinished() is some(at) and finished is :empty { return @line.set(at, shown) }

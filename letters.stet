@@ -147,6 +147,9 @@ pub fn syllable(initial: Consonant, vowel: Vowel, final: Final?) -> Char {
 
 // Returns the initial, the vowel and the final of a precomposed syllable.
 pub fn parts_of(symbol: Char) -> (Consonant, Vowel, Final?)? {
+  claim (result is not none) == spelling.is_syllable(symbol)
+  claim if result is some((initial, vowel, final)) { syllable(initial, vowel, final) == symbol }
+
   if symbol is not '가'..='힣' { return none }
 
   number = Int(symbol) - first_syllable
