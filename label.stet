@@ -21,16 +21,37 @@ pub type Label {
 // Why a label refused a key.
 pub type LabelRefusal = bad_key | full
 
-export fn Label.new() -> Label { Label { line: Line.new(), run_start: 0, position: 0 } }
+spec fn Label.run(self) -> [Char] { @text()[@run_start..@cursor()] }
+
+// Says whether the label has this text and this cursor, with no run and so nothing unfinished.
+spec fn Label.rests_at(self, text: [Char], cursor: Int) -> Bool {
+  @text() == text and @cursor() == cursor and @run().is_empty()
+}
+
+export fn Label.new() -> Label {
+  claim result.rests_at([], 0)
+
+  Label { line: Line.new(), run_start: 0, position: 0 }
+}
 
 // Returns all of the text, including the unfinished character. Read it again after each key.
-export fn Label.text(self) -> [Char] { @line.text() }
+export fn Label.text(self) -> [Char] {
+  claim result.size <= 64
+
+  @line.text()
+}
 
 // Returns the number of characters before the cursor.
-export fn Label.cursor(self) -> Int { @position }
+export fn Label.cursor(self) -> Int {
+  claim 0 <= result <= @text().size
+
+  @position
+}
 
 // Returns the index of the unfinished character, if there is one. It's just before the cursor.
 export fn Label.unfinished(self) -> Int? {
+  claim if @run().is_empty() { result is none } else { result == @cursor() - 1 }
+
   if @run_start < @position { @position - 1 } else { none }
 }
 
@@ -71,33 +92,69 @@ export fn Label.backspace(edit self) {
 // Makes the character before the cursor unfinished again, as a new run. It changes nothing if the
 // keypad can't type that character, or if a syllable is unfinished already.
 export fn Label.reopen(edit self) {
+  claim @text() == (old self).text() and @cursor() == old @cursor()
+  claim if old @unfinished() is none and @cursor() > 0 and is_hangul(@text()[@cursor() - 1]) {
+    @run() == [@text()[@cursor() - 1]]
+  } else {
+    self == old self
+  }
+
   if @position == 0 or @unfinished() is not none { return }
   if Block.of(@text()[@position - 1]) is not none { @run_start = @position - 1 }
 }
 
 // Ends the unfinished syllable, and moves back a character if it can.
-export fn Label.left(edit self) { @move_to(max(@position - 1, 0)) }
+export fn Label.left(edit self) {
+  claim @rests_at((old self).text(), max(old @cursor() - 1, 0))
+
+  @move_to(max(@position - 1, 0))
+}
 
 // Ends the unfinished syllable, and moves on a character if it can.
-export fn Label.right(edit self) { @move_to(min(@position + 1, @line.size)) }
+export fn Label.right(edit self) {
+  claim @rests_at((old self).text(), min(old @cursor() + 1, @text().size))
+
+  @move_to(min(@position + 1, @line.size))
+}
 
 // Ends the unfinished syllable, and moves to the label's start.
-export fn Label.home(edit self) { @move_to(0) }
+export fn Label.home(edit self) {
+  claim @rests_at((old self).text(), 0)
+
+  @move_to(0)
+}
 
 // Ends the unfinished syllable, and moves to the label's end.
-export fn Label.end(edit self) { @move_to(@line.size) }
+export fn Label.end(edit self) {
+  claim @rests_at((old self).text(), @text().size)
+
+  @move_to(@line.size)
+}
 
 // Ends the unfinished syllable, and removes the character after the cursor if there is one.
 export fn Label.delete(edit self) {
+  spec text = (old self).text()
+  spec cursor = old @cursor()
+
+  claim @rests_at(if cursor < text.size { text.without(cursor) } else { text }, cursor)
+
   @finish()
   if @position < @line.size { @line.remove(@position) }
 }
 
 // Ends the unfinished syllable just as it's shown. For Print, call this and print the text.
-export fn Label.finish(edit self) { @move_to(@position) }
+export fn Label.finish(edit self) {
+  claim @rests_at((old self).text(), old @cursor())
+
+  @move_to(@position)
+}
 
 // Empties the label.
-export fn Label.clear(edit self) { self = Label.new() }
+export fn Label.clear(edit self) {
+  claim @rests_at([], 0)
+
+  self = Label.new()
+}
 
 fn Label.type_letter(edit self, letter: Letter) fails LabelRefusal {
   proved require if letter is :vowel(vowel) { vowel.parts is none }
