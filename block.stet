@@ -68,8 +68,12 @@ pub fn Block.followed_by(self, letter: Letter) -> (Block, Block) {
 
 // Returns this block with one more letter, if the letter fits in it.
 pub fn Block.extended(self, letter: Letter) -> Block? {
-  match (self, letter) {
-    (:lone_consonant(initial), :vowel(vowel)) => :open(initial, vowel)
+  proved require if letter is :vowel(vowel) { vowel.parts is none }
+  claim if result is some(longer) { longer.keys() == @keys() + [letter.key()] }
+  claim (result is not none) == (@symbol() is some(shown) and spelling.joins(shown, letter.key()))
+
+  longer = match (self, letter) {
+    (:lone_consonant(initial), :vowel(vowel)) => Block.open(initial, vowel)
     (:lone_vowel(vowel), :vowel(next)) => :lone_vowel(try vowel.joined(next))
     (:open(initial, vowel), :vowel(next)) => :open(initial, try vowel.joined(next))
     (:open(initial, vowel), :consonant(next)) => :closed(initial, vowel, try Final.of(next))
@@ -77,6 +81,9 @@ pub fn Block.extended(self, letter: Letter) -> Block? {
       :closed(initial, vowel, try Final.of(final.first, next))
     else => none
   }
+
+  prove if longer is some(it) { spelling.keys_of(it.symbol()) == @keys() + [letter.key()] }
+  longer
 }
 
 // Begins a new block with a vowel, which takes this block's last consonant if it has a final.

@@ -3,7 +3,7 @@
 import ./block { Block }
 import ./letters { Letter }
 import ./line { Line }
-import ./spelling { is_hangul }
+import ./spelling { can_follow, is_hangul, is_letter_key, joins, keys_after, keys_of, keys_of_all }
 
 must not panic
 must terminate
@@ -17,11 +17,15 @@ pub type Label {
   position: Size,
 } where run_start <= position <= line.size
   claim every at in @run_start..@position { is_hangul(@line.text()[at]) }
+  claim every at in @run_start + 1..@position { can_follow(@line.text()[at - 1], @line.text()[at]) }
 
 // Why a label refused a key.
 pub type LabelRefusal = bad_key | full
 
+// The claims see a label as three parts: what's before the run, the run, and what's after it.
+spec fn Label.before_run(self) -> [Char] { @text()[..@run_start] }
 spec fn Label.run(self) -> [Char] { @text()[@run_start..@cursor()] }
+spec fn Label.after_cursor(self) -> [Char] { @text()[@cursor()..] }
 
 // Says whether the label has this text and this cursor, with no run and so nothing unfinished.
 spec fn Label.rests_at(self, text: [Char], cursor: Int) -> Bool {
@@ -59,6 +63,39 @@ export fn Label.unfinished(self) -> Int? {
 // into a syllable, and any other character goes in as finished text. A control character, or a
 // number that isn't a character, is a bad key. A key that's refused changes nothing.
 export fn Label.press(edit self, key: u32) fails LabelRefusal {
+  spec run = (old self).run()
+  spec is_joining = is_letter_key(key) and run.last() is some(last) and joins(last, key)
+
+  claim if key < 0x20 or 0x7F <= key <= 0x9F or 0xD800 <= key <= 0xDFFF or key > 0x10FFFF {
+    fails :bad_key
+  } else if (old self).text().size == 64 and not is_joining {
+    fails :full
+  } else {
+    succeeds
+  }
+
+  claim if fails { self == old self }
+  claim @after_cursor() == (old self).after_cursor()
+
+  // No letter is lost, repeated or moved past another, and none joins the text outside the run.
+  claim if succeeds and is_letter_key(key) {
+    @before_run() == (old self).before_run()
+      and keys_of_all(@run()) == keys_of_all(run) + [Int(key)]
+  }
+
+  // The letter lands in the block where a typist expects it, and finished blocks stay as they are.
+  claim if succeeds and is_letter_key(key) {
+    keys_of(@run().last()) == keys_after(run.last(), key)
+      and run[..max(run.size - 1, 0)].is_prefix_of(@run())
+  }
+
+  // Any other character ends the run, and goes in as it is.
+  claim if succeeds and not is_letter_key(key) {
+    Char.of(key) is some(typed)
+      and @before_run() == (old self).before_run() + run + [typed]
+      and @run().is_empty()
+  }
+
   if Letter.of(key) is some(letter) { return @type_letter(letter) }
 
   character = Char.of(key) else fail :bad_key
@@ -71,8 +108,19 @@ export fn Label.press(edit self, key: u32) fails LabelRefusal {
 // Takes away the run's last letter, and brings back what was there before it. If nothing is
 // unfinished, it deletes the whole character before the cursor.
 export fn Label.backspace(edit self) {
+  spec before = (old self).before_run()
+  spec keys = keys_of_all((old self).run())
+
+  claim @after_cursor() == (old self).after_cursor()
+  claim if old @unfinished() is none {
+    @before_run() == before[..max(before.size - 1, 0)] and @run().is_empty()
+  } else {
+    @before_run() == before and keys_of_all(@run()) == keys[..keys.size - 1]
+  }
+
   if @position == 0 { return }
 
+  spec run = @run()
   at = @position - 1
   shorter = @block_before(@position).without_last_letter()
 
@@ -80,13 +128,21 @@ export fn Label.backspace(edit self) {
   if shorter is :lone_consonant(consonant)
       and @block_before(at).extended(:consonant(consonant)) is some(joined) {
     @line.set(at - 1, joined.symbol() else panic("the consonant is in the block"))
+    @position = at
+    @line.remove(at)
+    prove @run()[..run.size - 2] == run[..run.size - 2]
   } else if shorter.symbol() is some(shown) {
-    return @line.set(at, shown)
+    @line.set(at, shown)
+    prove @run()[..run.size - 1] == run[..run.size - 1]
+  } else {
+    @run_start = min(@run_start, at)
+    @position = at
+    @line.remove(at)
+    prove @run() == run[..max(run.size - 1, 0)]
   }
 
-  @run_start = min(@run_start, at)
-  @position = at
-  @line.remove(at)
+  proof spelling.keys_of_the_last_two(run)
+  proof spelling.keys_of_the_last_two(@run())
 }
 
 // Makes the character before the cursor unfinished again, as a new run. It changes nothing if the
@@ -158,15 +214,27 @@ export fn Label.clear(edit self) {
 
 fn Label.type_letter(edit self, letter: Letter) fails LabelRefusal {
   proved require if letter is :vowel(vowel) { vowel.parts is none }
+  claim if succeeds {
+    keys_of_all(@run()) == keys_of_all((old self).run()) + [letter.key()]
+  }
 
+  spec run = @run()
   (finished, building) = @block_before(@position).followed_by(letter)
   shown = building.symbol() else panic("the new letter is in the block")
-  if @unfinished() is some(at) and finished is :empty { return @line.set(at, shown) }
+  if @unfinished() is some(at) and finished is :empty {
+    @line.set(at, shown)
+    prove @run()[..run.size - 1] == run[..run.size - 1]
+  } else {
+    if @line.is_full() { fail :full }
+    if finished.symbol() is some(symbol) { @line.set(@position - 1, symbol) }
+    @line.insert(@position, shown)
+    @position += 1
+    prove if run.size > 0 { @run()[..run.size - 1] == run[..run.size - 1] }
+  }
 
-  if @line.is_full() { fail :full }
-  if finished.symbol() is some(symbol) { @line.set(@position - 1, symbol) }
-  @line.insert(@position, shown)
-  @position += 1
+  proof spelling.keys_of_the_last_two(run)
+  proof spelling.keys_of_the_last_two(@run())
+  proof spelling.keys_of_the_last_two(@run()[..run.size])
 }
 
 // Returns the run's block that ends here. It's empty at the run's start, so that no letter can join

@@ -9,6 +9,8 @@ pub spec fn is_vowel_key(key: Int) -> Bool {
   0x314F <= key <= 0x3163 and vowel_keys(key - 0x314F).size == 1
 }
 
+pub spec fn is_letter_key(key: Int) -> Bool { is_consonant_key(key) or is_vowel_key(key) }
+
 pub spec fn is_syllable(c: Char) -> Bool { '가' <= c <= '힣' }
 
 // Says whether this is a whole syllable, or a consonant or a vowel that can stand alone.
@@ -35,9 +37,52 @@ pub spec fn is_block(keys: [Int]) -> Bool {
   any c: Char { keys_of(c) == keys }
 }
 
+// Returns the keys that type these characters, in order.
+pub spec fn keys_of_all(text: [Char]) -> [Int] {
+  opaque
+  last = text.last() else return []
+  keys_of_all(text[..text.size - 1]) + keys_of(last)
+}
+
+// Says whether this character and one more key type a single character.
+pub spec fn joins(c: Char, key: Int) -> Bool {
+  opaque
+  is_block(keys_of(c) + [key])
+}
+
+// Says whether typing can leave these two side by side. A lone letter is only there if it couldn't
+// join the first, or take its final.
+pub spec fn can_follow(first: Char, second: Char) -> Bool {
+  is_syllable(second)
+    or not (joins(first, keys_of(second)[0]) or ('ㅏ' <= second <= 'ㅣ' and has_final(first)))
+}
+
+// Returns the keys of the block that's being built, once this letter is typed after that one.
+pub spec fn keys_after(unfinished: Char?, key: Int) -> [Int] {
+  c = unfinished else return [key]
+  keys = keys_of(c)
+  if joins(c, key) { return keys + [key] }
+  if is_vowel_key(key) and has_final(c) { [keys[keys.size - 1], key] } else { [key] }
+}
+
 // So a claim about a character's keys says exactly which character it is.
 pub proof fn keys_decide_the_character(a: Char?, b: Char?) {
   claim if keys_of(a) == keys_of(b) { a == b }
+}
+
+// A key changes no more than the last two characters of a run, so its proof only has to look at
+// those.
+pub proof fn keys_of_the_last_two(text: [Char]) {
+  spec size = text.size
+
+  claim if size == 0 { keys_of_all(text) == [] }
+  claim if size >= 1 {
+    keys_of_all(text) == keys_of_all(text[..size - 1]) + keys_of(text[size - 1])
+  }
+
+  claim if size >= 2 {
+    keys_of_all(text[..size - 1]) == keys_of_all(text[..size - 2]) + keys_of(text[size - 2])
+  }
 }
 
 // On the way to a syllable, the keys so far always type a block.
