@@ -23,9 +23,22 @@ pub type Label {
 pub type LabelRefusal = bad_key | full
 
 // The claims see a label as three parts: what's before the run, the run, and what's after it.
-spec fn Label.before_run(self) -> [Char] { @text()[..@run_start] }
-spec fn Label.run(self) -> [Char] { @text()[@run_start..@cursor()] }
-spec fn Label.after_cursor(self) -> [Char] { @text()[@cursor()..] }
+pub spec fn Label.before_run(self) -> [Char] { @text()[..@run_start] }
+pub spec fn Label.run(self) -> [Char] { @text()[@run_start..@cursor()] }
+pub spec fn Label.after_cursor(self) -> [Char] { @text()[@cursor()..] }
+
+// So the claims leave none of a label's state out.
+pub proof fn parts_decide_the_label(a: Label, b: Label) {
+  require a.before_run() == b.before_run()
+    and a.run() == b.run()
+    and a.after_cursor() == b.after_cursor()
+  claim a == b
+
+  prove a.text() == a.before_run() + a.run() + a.after_cursor()
+  prove b.text() == b.before_run() + b.run() + b.after_cursor()
+
+  line.text_decides_the_line(a.line, b.line)
+}
 
 // Says whether the label has this text and this cursor, with no run and so nothing unfinished.
 spec fn Label.rests_at(self, text: [Char], cursor: Int) -> Bool {
@@ -87,6 +100,7 @@ export fn Label.press(edit self, key: u32) fails LabelRefusal {
   claim if succeeds and is_letter_key(key) {
     keys_of(@run().last()) == keys_after(run.last(), key)
       and run[..max(run.size - 1, 0)].is_prefix_of(@run())
+      and @run().size == run.size + if is_joining { 0 } else { 1 }
   }
 
   // Any other character ends the run, and goes in as it is.
@@ -109,7 +123,8 @@ export fn Label.press(edit self, key: u32) fails LabelRefusal {
 // unfinished, it deletes the whole character before the cursor.
 export fn Label.backspace(edit self) {
   spec before = (old self).before_run()
-  spec keys = keys_of_all((old self).run())
+  spec run = (old self).run()
+  spec keys = keys_of_all(run)
 
   claim @after_cursor() == (old self).after_cursor()
   claim if old @unfinished() is none {
@@ -118,9 +133,14 @@ export fn Label.backspace(edit self) {
     @before_run() == before and keys_of_all(@run()) == keys[..keys.size - 1]
   }
 
+  // A block goes when the letter that began it does, and those before the unfinished one stay.
+  claim if old @unfinished() is not none {
+    @run().size == run.size - (if spelling.last_letter_added_a_block(run) { 1 } else { 0 })
+      and @run()[..max(@run().size - 1, 0)].is_prefix_of(run)
+  }
+
   if @position == 0 { return }
 
-  spec run = @run()
   at = @position - 1
   shorter = @block_before(@position).without_last_letter()
 

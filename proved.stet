@@ -1,13 +1,38 @@
 // What a typist can rely on over several keys. Each law is a function that calls the real exports,
 // and is only here for its claims.
 
-import ./hangul { Composer }
+import ./hangul { Composer, Label }
+import ./label { parts_decide_the_label }
 import ./spelling {
-  is_consonant_key, is_syllable, is_vowel_key, keys_decide_the_character, keys_of,
+  is_consonant_key, is_syllable, is_vowel_key, keys_decide_the_character, keys_of, keys_of_all,
 }
 
 // Otherwise a law could hold by panicking.
 must not panic
+
+// A letter and a Backspace leave all of a label's state as it was, so no later key can tell.
+pub fn letter_leaves_no_trace(edit label: Label, key: u32) {
+  proved require spelling.is_letter_key(key)
+  claim label == old label
+
+  spec run = label.run()
+  label.press(key) catch _ { return }
+  spec typed = label.run()
+  proof spelling.keys_of_the_last_two(run)
+  proof spelling.keys_of_the_last_two(typed)
+  prove if run.size > 0 { typed[..run.size - 1] == run[..run.size - 1] }
+  prove if typed.size == run.size { not spelling.last_letter_added_a_block(typed) }
+  prove if typed.size > run.size { spelling.last_letter_added_a_block(typed) }
+  label.backspace()
+  prove label.run().size == run.size
+  prove if run.size > 0 { label.run()[..run.size - 1] == run[..run.size - 1] }
+  proof spelling.keys_of_the_last_two(label.run())
+  prove keys_of_all(label.run()) == keys_of_all(run)
+  prove keys_of(label.run().last()) == keys_of(run.last())
+  proof keys_decide_the_character(label.run().last(), run.last())
+  prove label.run() == run
+  proof parts_decide_the_label(label, old label)
+}
 
 // A wrong letter that joined the block is undone by one Backspace.
 pub fn press_then_backspace(edit composer: Composer, key: u32) -> Bool {

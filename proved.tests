@@ -15,3 +15,10 @@ test "one backspace undoes a letter that joined the block" {
   expect press_then_backspace(edit composer, u32(Int('ㄱ')))
   expect composer.building() == '달'
 }
+
+test "a letter and a backspace leave a label as it was" {
+  var label = Label.new()
+  for key in codes("ㄱㅣㅁ") { label.press(key) }
+  letter_leaves_no_trace(edit label, u32(Int('ㅏ')))
+  expect label.text() == ['김'] and label.unfinished() == 0
+}

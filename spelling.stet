@@ -65,6 +65,17 @@ pub spec fn keys_after(unfinished: Char?, key: Int) -> [Int] {
   if is_vowel_key(key) and has_final(c) { [keys[keys.size - 1], key] } else { [key] }
 }
 
+// Says whether a run's last character is only there for its last letter. Either that's its only
+// one, or it's a vowel that took a consonant from the character before.
+pub spec fn last_letter_added_a_block(run: [Char]) -> Bool {
+  keys = keys_of(run.last())
+  keys.size == 1
+    or (run.size >= 2
+      and keys.size == 2
+      and is_consonant_key(keys[0])
+      and joins(run[run.size - 2], keys[0]))
+}
+
 // So a claim about a character's keys says exactly which character it is.
 pub proof fn keys_decide_the_character(a: Char?, b: Char?) {
   claim if keys_of(a) == keys_of(b) { a == b }
