@@ -16,6 +16,8 @@ pub type Label {
   run_start: Size,
   position: Size,
 } where run_start <= position <= line.size
+  // The run is always laid out as typing would leave it. So its characters are enough to tell where
+  // a consonant came from, and Backspace needs no history.
   claim every at in @run_start..@position { is_hangul(@line.text()[at]) }
   claim every at in @run_start + 1..@position { can_follow(@line.text()[at - 1], @line.text()[at]) }
 
@@ -33,11 +35,6 @@ pub proof fn parts_decide_the_label(a: Label, b: Label) {
     and a.run() == b.run()
     and a.after_cursor() == b.after_cursor()
   claim a == b
-
-  prove a.text() == a.before_run() + a.run() + a.after_cursor()
-  prove b.text() == b.before_run() + b.run() + b.after_cursor()
-
-  line.text_decides_the_line(a.line, b.line)
 }
 
 // Says whether the label has this text and this cursor, with no run and so nothing unfinished.

@@ -17,14 +17,6 @@ pub fn Line.new() -> Line { Line {} }
 
 pub fn Line.text(self) -> [Char] { @places[..@size] }
 
-pub proof fn text_decides_the_line(a: Line, b: Line) {
-  claim if a.text() == b.text() { a == b }
-
-  prove if a.text() == b.text() {
-    every at in 0..label_capacity { a.places[at] == b.places[at] }
-  }
-}
-
 pub fn Line.is_full(self) -> Bool { @size == label_capacity }
 
 pub fn Line.set(edit self, at: Int, character: Char) {

@@ -17,13 +17,18 @@ pub fn letter_leaves_no_trace(edit label: Label, key: u32) {
 
   spec run = label.run()
   label.press(key) catch _ { return }
+
+  // Backspace will remove a block only if the letter added one.
   spec typed = label.run()
   proof spelling.keys_of_the_last_two(run)
   proof spelling.keys_of_the_last_two(typed)
   prove if run.size > 0 { typed[..run.size - 1] == run[..run.size - 1] }
   prove if typed.size == run.size { not spelling.last_letter_added_a_block(typed) }
   prove if typed.size > run.size { spelling.last_letter_added_a_block(typed) }
+
   label.backspace()
+
+  // So the run has its old size and its old keys, and only its last character could differ.
   prove label.run().size == run.size
   prove if run.size > 0 { label.run()[..run.size - 1] == run[..run.size - 1] }
   proof spelling.keys_of_the_last_two(label.run())
