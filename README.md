@@ -1,5 +1,5 @@
 # hangul
-Korean typing for a label printer's C firmware. Pass it one letter or backspace at a time, and it gives back any finished text and the syllable that's still being built, as Unicode code points.
+Korean typing for a label printer's C firmware. A *label* keeps up to 64 characters and a cursor, so the firmware only passes it keys and reads back what to show, as Unicode code points. A *composer* keeps just the syllable that's being built, for firmware that has its own text.
 
 | Keys | Finished | Being built |
 |-|-|-|
@@ -8,7 +8,7 @@ Korean typing for a label printer's C firmware. Pass it one letter or backspace 
 | ㄷ ㅏ ㄹ ㄱ ㅣ | 달 | 기 |
 | ㄱ ㅗ ㅏ Backspace | | 고 |
 
-A label is 280 bytes and a composer is four. The library's code is about 19 KB, and it needs no heap or C library. It builds only for 64-bit processors. NOTES.md says which keypad it assumes, and what happens to lone letters.
+A label is 280 bytes and a composer is four. The library's code is about 19 KB, and it needs no heap or C library. It builds only for 64-bit processors. NOTES.md describes the two-set keypad, each key's rules, and what happens to lone letters.
 
 ## Try it
 This builds the library, and a printer that's simulated in a UTF-8 terminal:
@@ -20,9 +20,51 @@ echo 'aufclqhRdma 1/6' | out/printer     # label: 멸치볶음 1/6
 echo 'ㄷㅏㄹㄱㅣ' | out/printer --trace   # shows the display after each key
 ```
 
-Run `out/printer` by itself to type on it, with your keyboard set to English. It draws the two-set layout. Enter prints, Ctrl-U clears and Ctrl-D quits.
+Run `out/printer` by itself to type on it, with your keyboard set to English. It draws the two-set layout. Left, Right, Home, End, Delete and Backspace edit the label, and Ctrl-R reopens the syllable before the cursor. Enter prints, Ctrl-U clears and Ctrl-D quits. You can paste a name too.
 
-## Call it from C
+## Keep a label from C
+```c
+#include <stdio.h>
+#include "hangul.h"
+
+int main(void) {
+  hangul_Label label;
+  hangul_Label_new(&label);
+
+  for (const uint32_t *key = U"달갈비"; *key; key++) {
+    hangul_NothingOrLabelRefusal answer = hangul_Label_press(&label, *key);
+    if (answer.kind != hangul_NothingOrLabelRefusal_ok) return 1;  // answer.failed says why.
+  }
+
+  // Mend the first syllable.
+  hangul_Label_home(&label);
+  hangul_Label_right(&label);
+  hangul_Label_reopen(&label);
+  if (hangul_Label_press(&label, U'ㄱ').kind != hangul_NothingOrLabelRefusal_ok) return 1;
+
+  hangul_Label_finish(&label);
+  hangul_CharSlice text = hangul_Label_text(&label);
+  printf("U+%X\n", text.data[0]);  // U+B2ED, 닭
+}
+```
+
+Compile it as above, in place of `hosts/c/*.c`. hosts/c/firmware.c is a whole caller to start from.
+
+| `hangul_Label_…` | What it does |
+|-|-|
+| `new` | Starts with an empty label. There's nothing to free. |
+| `press` | Types a letter at the cursor, or inserts any other character as finished text. It refuses a control character or a number that isn't a character as `bad_key`, and a key that would make 65 characters as `full`. |
+| `backspace` | Undoes the last of the letters that were typed in a row, even if it moved a consonant. With none left, it deletes the character before the cursor. |
+| `reopen` | Makes the syllable or lone letter before the cursor unfinished again. |
+| `left`, `right`, `home`, `end` | End the syllable, and move the cursor. |
+| `delete` | Ends the syllable, and removes the character after the cursor. |
+| `finish` | Ends the syllable. For Print, call it and print `text`. |
+| `clear` | Empties the label. |
+| `text` | Returns all of the characters, including the unfinished one. It points into the label, so read it again after each key. |
+| `cursor` | Returns the number of characters before the cursor. |
+| `unfinished` | Returns the index of the unfinished character, if there is one. |
+
+## Compose a syllable from C
 ```c
 #include <stdio.h>
 #include "hangul.h"
@@ -44,7 +86,7 @@ int main(void) {
 }
 ```
 
-Compile it as above, in place of `hosts/c/*.c`. The firmware keeps the finished text, and shows the unfinished syllable after it. hosts/c/firmware.c is a whole caller to start from.
+Here the firmware keeps the finished text, and shows the unfinished syllable after it.
 
 | `hangul_Composer_…` | What it does |
 |-|-|
@@ -55,7 +97,20 @@ Compile it as above, in place of `hosts/c/*.c`. The firmware keeps the finished 
 | `building` | Returns the unfinished syllable, for redrawing the display. |
 
 ## What's proved
-These hold for every key, whatever was typed before. They're stated on the exports in hangul.stet, in terms of spelling.stet, which says which keys type each character.
+These hold for every key, whatever was typed before. They're stated on the exports in label.stet and hangul.stet, in terms of spelling.stet, which says which keys type each character.
+
+Of a label, where the *run* is the letters that were typed in a row:
+
+- If a letter is accepted, `backspace` then leaves all of the label's state as it was before the letter. This one is in proved.stet.
+- `press`, `backspace` and `reopen` never change the text after the cursor, and a key that's refused changes nothing.
+- `press` refuses exactly the bad keys, and those that would make 65 characters, and says which.
+- A letter is added once to the end of the run, and changes nothing outside it. It joins the unfinished block if some block is typed that way, and otherwise begins a new one, where a vowel takes just a final's last consonant. Any other character goes in as it is, and ends the run.
+- `backspace` takes just the run's last letter, or with no run, the whole character before the cursor.
+- `reopen` makes a run of just the character before the cursor, if the keypad can type it and nothing is unfinished. Otherwise it changes nothing.
+- `finish` ends the run, and leaves the text and the cursor as they were. The cursor keys, `delete` and `clear` do just what the table says.
+- No call panics or runs forever.
+
+Of a composer:
 
 - `press` accepts exactly the 33 letters. A key that's refused leaves the syllable as it was.
 - No letter is lost, repeated or reordered: what `press` returns spells the old syllable and then the new letter.
@@ -65,19 +120,19 @@ These hold for every key, whatever was typed before. They're stated on the expor
 - Only Hangul comes out: a whole syllable, or a lone consonant or vowel.
 - No call panics or runs forever.
 
-Two more, in proved.stet, are about several keys:
+Two more, in proved.stet, are about a composer and several keys:
 
 - Typing the keys of any syllable, after anything at all, builds that syllable and finishes just what was shown before it.
 - If a letter finished nothing, one `backspace` brings back exactly what was shown before it.
 
 The proofs are about the Stet source, and stop at the exports. They don't cover the compiler, the C that it generates, or what the firmware does with the answers.
 
-They all assume a composer that `new` made, that nothing else has written over, and that gets one call at a time, counting calls from interrupts. Nothing checks that, and a damaged composer can give wrong characters or crash. hangul.h says how much stack each call needs.
+They all assume a label or a composer that `new` made, that nothing else has written over, and that gets one call at a time, counting calls from interrupts. Nothing checks that, and damaged memory can give wrong characters or crash. hangul.h says how much stack each call needs.
 
 ## What's only tested
 `stet test --scripts` runs all of these. It needs `python3`, `size`, and a `cc` that has the address and undefined-behavior sanitizers.
 
-- **That the proofs' spellings are really Korean's.** Every key is tried in each of the 11,213 states against a separate model, and all 11,172 syllables are typed from C, spelled by their names in Unicode's database.
-- **All of the C in hosts/c/,** so also that the display keeps every letter and that the label matches it. test/hosts.sh types on the printer through a pipe and a terminal, and after each key compares the display and any label with hosts/c/model.py. It also feeds it random bytes and input that has no key, and then does it all again under the sanitizers. Other tests stop the printer with signals, failed reads and writes and a lack of memory, and check what it says and that the terminal is restored. The terminal's bytes are compared, and not how a screen draws them.
-- **The four bytes, the code's size, and doing without a heap or a C library.** test/bare.sh links and runs a caller that has neither, and allows the library 20 KB. It's skipped unless the machine is x86-64 Linux.
-- **This page's commands, its first table and its C example.** test/readme.py runs them as they're written here.
+- **That the proofs' spellings are really Korean's.** Every key is tried in each of a composer's 11,213 states against a separate model, generated keys are tried on a label against another, and all 11,172 syllables are typed and reopened on a label from C, spelled by their names in Unicode's database.
+- **All of the C in hosts/c/,** so also that the display shows the text and the cursor, and that Print puts just that text on the label. test/hosts.sh types on the printer through a pipe and a terminal, and after each key compares the display and any label with hosts/c/model.py. It also feeds it random bytes and input that has no key, and then does it all again under the sanitizers. Other tests stop the printer with signals, failed reads and writes and a lack of memory, and check what it says and that the terminal is restored. The terminal's bytes are compared, and the cursor's place is checked on a model of an 80 by 24 screen, but not on a real one.
+- **The sizes of the state and the code, and doing without a heap or a C library.** test/bare.sh links and runs a caller that has neither, and allows the library 20 KB. It's skipped unless the machine is x86-64 Linux.
+- **This page's commands, its first table and its C examples.** test/readme.py runs them as they're written here.

@@ -10,7 +10,7 @@ from pathlib import Path
 
 README = Path("README.md").read_text(encoding="utf-8")
 [COMMANDS] = re.findall(r"^```sh\n(.*?)^```", README, re.DOTALL | re.MULTILINE)
-[C_EXAMPLE] = re.findall(r"^```c\n(.*?)^```", README, re.DOTALL | re.MULTILINE)
+[LABEL_EXAMPLE, COMPOSER_EXAMPLE] = re.findall(r"^```c\n(.*?)^```", README, re.DOTALL | re.MULTILINE)
 
 
 class ReadmeTest(unittest.TestCase):
@@ -47,14 +47,21 @@ class ReadmeTest(unittest.TestCase):
             lines = self.shell("out/printer --trace", keys.replace("Backspace", "\b").replace(" ", ""))
             self.assertEqual(lines[-1], f"display: {finished.strip()}[{building.strip()}]")
 
-    def test_the_c_example_prints_what_its_comments_say(self):
-        (self.folder / "example.c").write_text(C_EXAMPLE, encoding="utf-8")
+    def assert_prints(self, example, characters):
+        """Checks that an example prints these characters' code points, and that its comments say so."""
+        (self.folder / "example.c").write_text(example, encoding="utf-8")
         command = self.compile.replace("hosts/c/*.c", "example.c").replace("out/printer", "out/example")
         self.shell(command + " -Wall -Wextra -Werror")
 
         printed = self.shell("out/example")
-        self.assertEqual(printed, ["U+B2EC", "U+AE30"])
-        self.assertEqual(re.findall(r"// (U\+\w+), (.)", C_EXAMPLE), list(zip(printed, "달기")))
+        self.assertEqual(printed, [f"U+{ord(character):X}" for character in characters])
+        self.assertEqual(re.findall(r"// (U\+\w+), (.)", example), list(zip(printed, characters)))
+
+    def test_the_label_example_prints_what_its_comment_says(self):
+        self.assert_prints(LABEL_EXAMPLE, "닭")
+
+    def test_the_composer_example_prints_what_its_comments_say(self):
+        self.assert_prints(COMPOSER_EXAMPLE, "달기")
 
 
 if __name__ == "__main__":
