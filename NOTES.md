@@ -1,24 +1,26 @@
 # Notes
 
 ## Open questions about the spec
-- **Should a pipe of labels say when one was too long?** We assume not, since the ticket names only the trace and the panel. So `printer < names.txt` prints what fitted of a long name, and says nothing.
-- **Is it all right that a 65th syllable can change the 64th?** We assume so, since a letter that joins the unfinished block still fits. If the 64th is 치, typing 전 makes it 칮 before ㅓ and ㄴ are refused. One Backspace mends that.
+- **What should Double do when the partner would be a 65th character?** We assume that it's refused as full like any other key, and changes nothing, so the plain letter stays. If the 64th character is 칮, it stays 칮, and one Backspace makes it 치.
 
 ## Rules that must always hold
-1. Every letter that the label accepts shows up once, at the cursor, in the order that I pressed it.
+1. Every letter that the label accepts shows up once, at the cursor, in the order that I pressed it. If I double it, its partner shows up in its place.
 2. Each letter lands in the block where I expect it. Compound vowels and paired finals form as I go, and a vowel after a final takes only its last consonant: 닭 and ㅣ make 달기.
 3. Backspace in an unfinished syllable takes away just its last letter.
 4. If a label accepts a letter and I then press Backspace, everything goes on as though I'd never pressed it.
-5. Typing, Backspace and Reopen never change the text after the cursor, and a key that's refused changes nothing.
+5. Typing, Double, Backspace and Reopen never change the text after the cursor, and a key that's refused changes nothing.
 6. Print puts exactly what's on the screen onto the label, wherever the cursor is, and even midway through a syllable.
 7. No key, in any order, makes the library crash the printer.
+8. I can type every one of the 11,172 syllables on a label with the 26 plain letters and Double.
 
 ## Editing a label
 - Typing inserts at the cursor, and the unfinished syllable is just before it.
 - Left and Right move by one character, Home and End go to the ends, and Delete removes the character after the cursor. Each first ends the unfinished syllable as it stands, and does only that if it can go no further.
 - Print ends the syllable, and leaves the text and the cursor in place for the next jar. Clear empties everything.
-- A *run* is the letters typed in a row, with only Backspaces among them. Any other key ends it, unless that key is refused or changes nothing. Text outside the run never joins with what's typed.
+- A *run* is the letters typed in a row, with only Backspaces and Doubles among them. Any other key ends it, unless that key is refused or changes nothing. Text outside the run never joins with what's typed.
 - Backspace takes away the run's last letter and brings back what was there before it, so 닭, ㅣ and Backspace leave 닭, unfinished. With no letters of a run left, it deletes the whole character before the cursor, if there is one.
+- Double swaps the unfinished character's last letter for its partner: ㄱ for ㄲ, ㄷ for ㄸ, ㅂ for ㅃ, ㅅ for ㅆ, ㅈ for ㅉ, ㅐ for ㅒ and ㅔ for ㅖ. The partner lands where it would have if it had been typed instead, so 복 becomes 볶 and 칮 becomes 치ㅉ. It's one letter of the run, so one Backspace removes it.
+- Double works on whichever letter is last, also after Backspace or Reopen. It changes nothing if nothing is unfinished, or if the last letter isn't one of those seven, so a second Double does nothing.
 - Reopen makes the character before the cursor unfinished again, as a new run of just its letters. It works on any syllable or lone letter that the keypad can type, so on ㅘ but not on ㄳ. On anything else, at the label's start, or while a syllable is unfinished, it changes nothing.
 - Any character but the 33 letters goes in as finished text, even a whole syllable. A control character (U+0000 to U+001F, or U+007F to U+009F), a surrogate or a number above U+10FFFF is refused as a bad key, even when the label is full.
 - A label holds 64 characters, counting the unfinished one. A key that would make 65 is refused as full, but a letter that joins the unfinished block still fits. A character is one code point, so a combining mark counts as one.
@@ -29,9 +31,9 @@
 - Two lone vowels join if they make a compound (ㅗ and ㅏ make ㅘ). Two lone consonants never join, so ㄱ, ㅅ and ㅏ make ㄱ사.
 - A consonant that's typed after a lone vowel begins a new block: ㅏ and ㄱ don't make 가.
 - Pressing a consonant twice doesn't double it, or 먹고 couldn't be typed. A doubled consonant is one letter, so it moves whole (볶 and ㅏ make 보까), and one Backspace removes it.
-- A composer, unlike a label, never takes back finished text: 닭, ㅣ and Backspace leave 달ㄱ.
+- A composer, unlike a label, has no Double, and never takes back finished text: 닭, ㅣ and Backspace leave 달ㄱ.
 - The sample firmware prints nothing if the display is empty.
-- The simulated keypad has the letters, whole syllables, digits, ASCII's punctuation and the space. Ctrl-R is Reopen. Input that has no key is ignored.
+- The simulated keypad has the letters, whole syllables, digits, ASCII's punctuation and the space. Ctrl-R is Reopen. Tab is Double, also through a pipe or in pasted text, and the panel's legend says so. Input that has no key is ignored.
 - The trace shows the cursor as `|`, only when text follows it, and writes a line `full` before the display line when a key doesn't fit. The panel says so until the next key, and shows the cursor in its true place on an 80 by 24 terminal, where a long label takes two rows.
 - The simulated printer writes each label at once, and stops with a message if it can't. On a terminal it takes each key as it's pressed, with or without the panel, and echoes keys only if its output goes elsewhere.
 - The terminal's Left, Right, Home, End and Delete work in their usual forms, also through a pipe. They're ignored if they're sent with Shift, Ctrl or Alt in their code, as are the other arrows and function keys. `[` or `O` just after Escape is taken to begin one of those. On a terminal, a pause of 0.1 s ends it, and whatever comes later is typed, even the rest of an arrow that a slow link held up.

@@ -96,6 +96,10 @@ Here the firmware keeps the finished text, and shows the unfinished syllable aft
 | `finish` | Ends the syllable and returns it. Call it before you print, or add a space or a digit. |
 | `building` | Returns the unfinished syllable, for redrawing the display. |
 
+## Limits
+- A plain pipe doesn't say when a name was too long. `out/printer < names.txt` prints what fitted of it, and only the trace and the panel say that the label is full.
+- The letters of a 65th syllable can change the 64th, since a letter that joins the unfinished block still fits. If the 64th is 치, typing 전 makes it 칮 before ㅓ and ㄴ are refused. One Backspace takes back each letter that joined.
+
 ## What's proved
 These hold for every key, whatever was typed before. They're stated on the exports in label.stet and hangul.stet, in terms of spelling.stet, which says which keys type each character.
 
