@@ -8,7 +8,7 @@ Korean typing for a label printer's C firmware. A *label* keeps up to 64 charact
 | ㄷ ㅏ ㄹ ㄱ ㅣ | 달 | 기 |
 | ㄱ ㅗ ㅏ Backspace | | 고 |
 
-A label is 280 bytes and a composer is four. The library's code is about 19 KB, and it needs no heap or C library. It builds only for 64-bit processors. NOTES.md describes the two-set keypad, each key's rules, and what happens to lone letters.
+A label is 280 bytes and a composer is four. The library's code is about 18 KB, and it needs no heap or C library. It builds only for 64-bit processors. NOTES.md describes the two-set keypad, each key's rules, and what happens to lone letters.
 
 ## Try it
 This builds the library, and a printer that's simulated in a UTF-8 terminal:
@@ -54,6 +54,7 @@ Compile it as above, in place of `hosts/c/*.c`. hosts/c/firmware.c is a whole ca
 |-|-|
 | `new` | Starts with an empty label. There's nothing to free. |
 | `press` | Types a letter at the cursor, or inserts any other character as finished text. It refuses a control character or a number that isn't a character as `bad_key`, and a key that would make 65 characters as `full`. |
+| `double` | Swaps the unfinished character's last letter for its partner: ㄱ ㄷ ㅂ ㅅ ㅈ ㅐ ㅔ become ㄲ ㄸ ㅃ ㅆ ㅉ ㅒ ㅖ, so a keypad needs no Shift. With no such letter it changes nothing. It refuses as `full` if the partner would make 65 characters. |
 | `backspace` | Undoes the last of the letters that were typed in a row, even if it moved a consonant. With none left, it deletes the character before the cursor. |
 | `reopen` | Makes the syllable or lone letter before the cursor unfinished again. |
 | `left`, `right`, `home`, `end` | End the syllable, and move the cursor. |

@@ -92,6 +92,17 @@ fn Block.split_for(self, vowel: Vowel) -> (Block, Block) {
   (@without_last_letter(), :open(final.second else final.first, vowel))
 }
 
+// Returns the letter of this block's last key.
+pub fn Block.last_letter(self) -> Letter? {
+  match self {
+    :empty => none
+    :lone_consonant(consonant) => :consonant(consonant)
+    :lone_vowel(vowel) | :open(_, vowel) =>
+      :vowel(if vowel.parts is some((_, second)) { second } else { vowel })
+    :closed(_, _, final) => :consonant(final.second else final.first)
+  }
+}
+
 // Returns this block as it was before its last key was pressed.
 pub fn Block.without_last_letter(self) -> Block {
   claim result.keys() == @keys()[..max(@keys().size - 1, 0)]

@@ -1,5 +1,6 @@
 // A whole label, with a cursor. The firmware passes it keys, and reads back what to show.
 
+import hint
 import ./block { Block }
 import ./letters { Letter }
 import ./line { Line }
@@ -107,13 +108,23 @@ export fn Label.press(edit self, key: u32) fails LabelRefusal {
       and @run().is_empty()
   }
 
-  if Letter.of(key) is some(letter) { return @type_letter(letter) }
+  if Letter.of(key) is some(letter) { return @type_letter(@block_before(@position), letter) }
 
   character = Char.of(key) else fail :bad_key
   if key is 0..=0x1F | 0x7F..=0x9F { fail :bad_key }
   if @line.is_full() { fail :full }
   @line.insert(@position, character)
   @move_to(@position + 1)
+}
+
+// Swaps the unfinished character's last letter for its partner, such as ㄱ for ㄲ, which lands
+// where it would have if it had been typed instead. It changes nothing if there's no such letter.
+// If the partner would be a 65th character, it's refused as full, and the plain letter stays.
+export fn Label.double(edit self) fails LabelRefusal {
+  block = @block_before(@position)
+  plain = block.last_letter() else return
+  partner = letters.partner_of(plain) else return
+  @type_letter(block.without_last_letter(), partner)
 }
 
 // Takes away the run's last letter, and brings back what was there before it. If nothing is
@@ -229,14 +240,15 @@ export fn Label.clear(edit self) {
   self = Label.new()
 }
 
-fn Label.type_letter(edit self, letter: Letter) fails LabelRefusal {
+// Types a letter as though this block were the unfinished one.
+fn Label.type_letter(edit self, block: Block, letter: Letter) fails LabelRefusal {
   proved require if letter is :vowel(vowel) { vowel.parts is none }
   claim if succeeds {
     keys_of_all(@run()) == keys_of_all((old self).run()) + [letter.key()]
   }
 
   spec run = @run()
-  (finished, building) = @block_before(@position).followed_by(letter)
+  (finished, building) = block.followed_by(letter)
   shown = building.symbol() else panic("the new letter is in the block")
   if @unfinished() is some(at) and finished is :empty {
     @line.set(at, shown)
@@ -259,6 +271,7 @@ fn Label.type_letter(edit self, letter: Letter) fails LabelRefusal {
 fn Label.block_before(self, end: Int) -> Block {
   proved require end <= @position
 
+  hint.no_inline()  // A copy for each call would take too much of the firmware's memory.
   if end <= @run_start { return :empty }
   Block.of(@text()[end - 1]) else panic("a run has only blocks")
 }

@@ -12,7 +12,7 @@ fn Label.shown(self) -> Text {
 }
 
 // These signs stand for keys: ⌫ is Backspace, ⌦ is Delete, ← and → are Left and Right, ⇤ and ⇥ are
-// Home and End, ↺ is Reopen, ⎙ is Print and ⌧ is Clear.
+// Home and End, ↺ is Reopen, ² is Double, ⎙ is Print and ⌧ is Clear.
 fn Label.pass(edit self, key: Char) {
   match key {
     '⌫' => @backspace()
@@ -22,6 +22,7 @@ fn Label.pass(edit self, key: Char) {
     '⇤' => @home()
     '⇥' => @end()
     '↺' => @reopen()
+    '²' => @double()
     '⎙' => @finish()
     '⌧' => @clear()
     else => @press(u32(Int(key)))
@@ -187,6 +188,104 @@ test "reopen changes nothing at the start, or in a run" {
   expect typed("ㄱㅣㅁㅏ↺⌫") == "[김]"
 }
 
+test "double swaps a letter for its partner" {
+  expect typed("ㄱ²ㄷ²ㅂ²ㅅ²ㅈ² ㅐ²ㅔ²") == "ㄲㄸㅃㅆㅉ ㅒ[ㅖ]"
+
+  var label = label_of("ㄱ²")
+  expect label.shown() == "[ㄲ]"
+  expect label.after("ㅏㄱㄷㅜㄱㅣ⎙") == "깍두기"
+}
+
+test "a doubled final stays in its block if it can" {
+  var label = label_of("ㅁㅕㄹㅊㅣㅂㅗㄱ")
+  expect label.shown() == "멸치[복]"
+  expect label.after("²") == "멸치[볶]"
+  expect label.after("ㅇㅡㅁ⎙") == "멸치볶음"
+}
+
+test "a partner that can't be a final begins the next block" {
+  var label = label_of("ㄱㅣㅁㅊㅣㅈ")
+  expect label.shown() == "김[칮]"
+  expect label.after("²") == "김치[ㅉ]"
+  expect label.after("ㅣㄱㅐ⎙") == "김치찌개"
+}
+
+test "double splits a pair, and the partner is one letter of the run" {
+  var label = label_of("ㄷㅡㄹㄱ")
+  expect label.shown() == "[듥]"
+  expect label.after("²") == "들[ㄲ]"
+  expect label.after("ㅐ") == "들[깨]"
+  expect label.after("⌫") == "들[ㄲ]"
+  expect label.after("⌫") == "[들]"
+}
+
+test "double swaps a vowel once, and splits a compound" {
+  var label = label_of("ㄱㅔ²")
+  expect label.shown() == "[계]"
+  expect label.after("²") == "[계]"
+  expect label.after("⌧ㄱㅜㅔ") == "[궤]"
+  expect label.after("²") == "구[ㅖ]"
+}
+
+test "double changes nothing if there's no letter to swap" {
+  var label = label_of("²")
+  expect label == Label.new()
+  expect label.after("ㄱㅏㄴ²") == "[간]"
+  expect label.after("ㅏ") == "가[나]"
+  expect label.after("ㄱ→²") == "가낙"
+}
+
+test "double works after reopen" {
+  var label = label_of("복음←↺²")
+  expect label.shown() == "[볶]|음"
+  expect label.after("⎙") == "볶|음"
+}
+
+test "double works after backspace" {
+  var label = label_of("ㅁㅓㄱㄱㅗ")
+  expect label.shown() == "먹[고]"
+  expect label.after("⌫²") == "먹[ㄲ]"
+  expect typed("ㅂㅗㄱㅏ⌫²") == "[볶]"
+}
+
+test "a partner never joins the text outside the run" {
+  expect typed("보ㄱ²") == "보[ㄲ]"
+  expect typed("ㄱ⎙ㅔ²") == "ㄱ[ㅖ]"
+}
+
+test "a full label refuses double only if the partner needs a place of its own" {
+  expect typed(zeros(63) + "ㄱ²ㅔ²ㅅ²") == zeros(63) + "[꼤]"
+  expect typed(zeros(62) + "ㅊㅣㅈ²") == zeros(62) + "치[ㅉ]"
+
+  var label = label_of(zeros(63) + each("", "⇤") + each("ㅊㅣㅈ", "ㄷㅡㄹㄱ", "ㄱㅜㅔ", "ㅗㅐ"))
+  before = copy label
+  expect label.double() fails :full
+  expect label == before
+}
+
+// Returns these letters as they're pressed on a keypad that has no Shift.
+fn without_shift(letters: [Char]) -> Text {
+  var keys = letters.map(letter => "{letter}").join("")
+  for pair in "ㄲㄱ ㄸㄷ ㅃㅂ ㅆㅅ ㅉㅈ ㅒㅐ ㅖㅔ".words().map(word => word.char_list()) {
+    keys = keys.replace("{pair[0]}", "{pair[1]}²")
+  }
+
+  keys
+}
+
+test "every syllable can be typed with the plain letters and double" {
+  set_time_limit(120s)
+  var plain_keys = Set<Char>()
+  for code in 0xAC00..=0xD7A3 {
+    syllable = Char.of(u32(code)) else panic("every syllable is a character")
+    keys = without_shift(model.keys_for(syllable))
+    plain_keys.extend(keys.replace("²", "").char_list())
+    expect typed(keys) == "[{syllable}]"
+  }
+
+  expect plain_keys.size == 26
+}
+
 // Returns false if the key doesn't fit.
 fn pass_to_model(edit editor: Editor, key: Char) -> Bool {
   match key {
@@ -197,6 +296,7 @@ fn pass_to_model(edit editor: Editor, key: Char) -> Bool {
     '⇤' => editor.move(-64)
     '⇥' => editor.move(64)
     '↺' => editor.reopen()
+    '²' => return editor.double()
     '⎙' => editor.end_run()
     '⌧' => editor = Editor {}
     else => return editor.press(key)
@@ -217,8 +317,10 @@ fn pass_to_both(edit label: Label, edit editor: Editor, key: Char) {
   expect label.shown() == editor.shown()
 }
 
-// Backspace and the letters that join in the most ways are repeated, so that they often meet.
-const drawn_keys = "ㄱㄹㅅㅂㅗㅏㅣㄱㄹㅗㅏㅣㄲㄴㄸㅈㅎㅜㅓㅡㅠ1닭고ㅘㄳ⌫⌫⌫⌫⌫⌦←→⇤⇥↺↺⎙⌧".char_list()
+// Backspace, Double and the letters that join in the most ways are repeated, so that they often
+// meet.
+const drawn_keys =
+  "ㄱㄹㅅㅂㅗㅏㅣㄱㄹㅗㅏㅣㄲㄴㄷㄸㅈㅎㅜㅓㅡㅠㅐㅔ1닭고ㅘㄳ⌫⌫⌫⌫⌫⌦←→⇤⇥↺↺²²²²⎙⌧".char_list()
 
 type KeyIndex = Int where 0 <= it < drawn_keys.size
 type Room = Int where 0 <= it <= 64
@@ -239,4 +341,16 @@ test "the longest run can be taken back to its start" {
   }
 
   expect label == Label.new()
+}
+
+test "double does what the model does in every block, with room and without" {
+  set_time_limit(120s)
+  start = zeros(each(0, 63))
+  for code in 0x3131..=0xD7A3 {
+    symbol = Char.of(u32(code)) else panic("every block is a character")
+    if model.keys_for(symbol).is_empty() { continue }
+
+    var label = label_of(start), editor = Editor { before: start.char_list() }
+    for key in "{symbol}↺²²⌫".chars { pass_to_both(edit label, edit editor, key) }
+  }
 }

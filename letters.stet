@@ -120,6 +120,18 @@ pub fn Letter.of(code: u32) -> Letter? {
   none
 }
 
+// Returns the letter that Double swaps this one for, if it has one.
+pub table partner_of(letter: Letter) -> Letter? {
+  :consonant(:g) => :consonant(:gg)
+  :consonant(:d) => :consonant(:dd)
+  :consonant(:b) => :consonant(:bb)
+  :consonant(:s) => :consonant(:ss)
+  :consonant(:j) => :consonant(:jj)
+  :vowel(:ae)    => :vowel(:yae)
+  :vowel(:e)     => :vowel(:ye)
+  else           => none
+}
+
 // Returns the compound vowel that this one makes with the next, if there is one.
 pub fn Vowel.joined(self, next: Vowel) -> Vowel? {
   Vowel.all.first_where(vowel => vowel.parts == (self, next))

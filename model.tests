@@ -108,6 +108,17 @@ pub fn Editor.backspace(edit self) {
   if @run.pop() is none { _ = @before.pop() }
 }
 
+// Returns false if the partner doesn't fit.
+pub fn Editor.double(edit self) -> Bool {
+  last = @run.last() else return true
+  at = "ㄱㄷㅂㅅㅈㅐㅔ".char_list().find(last) else return true
+  var next = copy self
+  next.run[next.run.size - 1] = "ㄲㄸㅃㅆㅉㅒㅖ".char_list()[at]
+  if next.text().size > 64 { return false }
+  self = next
+  true
+}
+
 pub fn Editor.reopen(edit self) {
   if not @run.is_empty() { return }
   @run = keys_for(@before.last() else return)
@@ -115,7 +126,7 @@ pub fn Editor.reopen(edit self) {
 }
 
 // Returns the keys that type this character, or nothing if the keypad can't.
-fn keys_for(symbol: Char) -> List<Char> {
+pub fn keys_for(symbol: Char) -> List<Char> {
   if initials.has([symbol]) { return [symbol] }
   if symbol is 'ㅏ'..='ㅣ' { return vowels[Int(symbol) - 0x314F] }
   if symbol is not '가'..='힣' { return [] }

@@ -106,6 +106,9 @@ static int first_label_failure(void) {
   CHECK(refuses_as(&label, 0x7, hangul_LabelRefusal_bad_key));
   hangul_Label_clear(&label);
   CHECK(shows(&label, U"", 0, NONE));
+
+  CHECK(accepts(&label, U'치') && accepts(&label, U'ㅈ'));
+  CHECK(hangul_Label_double(&label).kind == hangul_NothingOrLabelRefusal_ok && shows(&label, U"치ㅉ", 2, 1));
   return 0;
 }
 
