@@ -20,7 +20,7 @@ echo 'aufclqhRdma 1/6' | out/printer     # label: 멸치볶음 1/6
 echo 'ㄷㅏㄹㄱㅣ' | out/printer --trace   # shows the display after each key
 ```
 
-Run `out/printer` by itself to type on it, with your keyboard set to English. It draws the two-set layout. Left, Right, Home, End, Delete and Backspace edit the label, and Ctrl-R reopens the syllable before the cursor. Enter prints, Ctrl-U clears and Ctrl-D quits. You can paste a name too.
+Run `out/printer` by itself to type on it, with your keyboard set to English. It draws the two-set layout. Tab is Double, so ㄱ and Tab make ㄲ. Left, Right, Home, End, Delete and Backspace edit the label, and Ctrl-R reopens the syllable before the cursor. Enter prints, Ctrl-U clears and Ctrl-D quits. You can paste a name too.
 
 ## Keep a label from C
 ```c

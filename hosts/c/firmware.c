@@ -33,6 +33,7 @@ void firmware_key(Firmware *firmware, uint32_t key) {
     case KEY_BACKSPACE: hangul_Label_backspace(label); break;
     case KEY_PRINT: print(label); break;
     case KEY_CLEAR: hangul_Label_clear(label); break;
+    case KEY_DOUBLE: was_full = is_full(hangul_Label_double(label)); break;
     case KEY_LEFT: hangul_Label_left(label); break;
     case KEY_RIGHT: hangul_Label_right(label); break;
     case KEY_HOME: hangul_Label_home(label); break;

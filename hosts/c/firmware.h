@@ -8,7 +8,7 @@
 
 // Any other key is the code point of a letter, a syllable, a digit, a space or a punctuation mark.
 enum {
-  KEY_BACKSPACE = 0x110000, KEY_PRINT, KEY_CLEAR,
+  KEY_BACKSPACE = 0x110000, KEY_PRINT, KEY_CLEAR, KEY_DOUBLE,
   KEY_LEFT, KEY_RIGHT, KEY_HOME, KEY_END, KEY_DELETE, KEY_REOPEN,
 };
 

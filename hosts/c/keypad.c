@@ -32,6 +32,7 @@ static uint32_t key_for(wint_t typed) {
   if (typed >= 'A' && typed <= 'Z') return shifted[typed - 'A'];
   if (typed == '\b' || typed == DELETE) return KEY_BACKSPACE;
   if (typed == '\n') return KEY_PRINT;
+  if (typed == '\t') return KEY_DOUBLE;
   if (typed == CTRL_R) return KEY_REOPEN;
   if (typed == CTRL_U) return KEY_CLEAR;
   if (typed >= ' ' && typed <= '~') return typed;

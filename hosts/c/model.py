@@ -7,7 +7,7 @@ import random
 import string
 import unicodedata
 
-BACKSPACE, PRINT, CLEAR, REOPEN = "\x7f", "\n", "\x15", "\x12"
+BACKSPACE, PRINT, CLEAR, REOPEN, DOUBLE = "\x7f", "\n", "\x15", "\x12", "\t"
 
 # Each of these stands for a key that a terminal sends as several bytes. See `sent`.
 LEFT, RIGHT, HOME, END, DELETE = "←→⇤⇥⌦"
@@ -23,6 +23,7 @@ EDITS = LEFT + RIGHT + HOME + END + DELETE + REOPEN
 CONSONANTS = "ㄱㄲㄴㄷㄸㄹㅁㅂㅃㅅㅆㅇㅈㅉㅊㅋㅌㅍㅎ"
 VOWELS = "ㅏㅐㅑㅒㅓㅔㅕㅖㅗㅛㅜㅠㅡㅣ"
 LETTERS = CONSONANTS + VOWELS
+PARTNERS = dict(zip("ㄱㄷㅂㅅㅈㅐㅔ", "ㄲㄸㅃㅆㅉㅒㅖ"))
 MARKS = " " + string.digits + string.punctuation
 
 COMPOUND_VOWELS = {
@@ -87,6 +88,10 @@ class Printer:
             self.type_letter(key)
         elif key == BACKSPACE and self.history:
             self.text, self.keys = self.history.pop()
+        elif key == DOUBLE:
+            if partner := PARTNERS.get(self.keys[-1:]):
+                (self.text, self.keys), self.history = self.history[-1], self.history[:-1]
+                self.type_letter(partner)
         elif key == REOPEN:
             if not self.keys and self.text[-1:] in KEYS:
                 self.text, letters = self.text[:-1], KEYS[self.text[-1:]]
@@ -122,9 +127,9 @@ class Printer:
         self.keys = keys
 
 
-def drawn_keys(count, seed, *, letters, marks, backspaces, prints, clears, edits, syllables=0):
+def drawn_keys(count, seed, *, letters, marks, backspaces, prints, clears, edits, syllables=0, doubles=0):
     """Draws keys at random, with a weight for each kind. Half of the letters are vowels."""
-    kinds = [CONSONANTS, VOWELS, MARKS, BACKSPACE, PRINT, CLEAR, EDITS, list(SPELLINGS)]
-    weights = [letters / 2, letters / 2, marks, backspaces, prints, clears, edits, syllables]
+    kinds = [CONSONANTS, VOWELS, MARKS, BACKSPACE, PRINT, CLEAR, EDITS, list(SPELLINGS), DOUBLE]
+    weights = [letters / 2, letters / 2, marks, backspaces, prints, clears, edits, syllables, doubles]
     draw = random.Random(seed)
     return "".join(draw.choice(kind) for kind in draw.choices(kinds, weights, k=count))

@@ -20,6 +20,7 @@ static const char legend[] =
     "  qㅂ wㅈ eㄷ rㄱ tㅅ yㅛ uㅕ iㅑ oㅐ pㅔ     Qㅃ Wㅉ Eㄸ Rㄲ Tㅆ Oㅒ Pㅖ\n"
     "   aㅁ sㄴ dㅇ fㄹ gㅎ hㅗ jㅓ kㅏ lㅣ\n"
     "     zㅋ xㅌ cㅊ vㅍ bㅠ nㅜ mㅡ\n\n"
+    "  Tab is Double: after ㄱ ㄷ ㅂ ㅅ ㅈ ㅐ ㅔ, it makes ㄲ ㄸ ㅃ ㅆ ㅉ ㅒ ㅖ.\n"
     "  Enter prints, Backspace undoes, Ctrl-U clears and Ctrl-D quits.\n"
     "  Left, Right, Home, End and Delete edit, and Ctrl-R reopens a syllable.\n\n";
 

@@ -11,7 +11,7 @@ import unicodedata
 import unittest
 
 import model
-from model import BACKSPACE, CLEAR, HOME, PRINT, REOPEN, RIGHT
+from model import BACKSPACE, CLEAR, DOUBLE, HOME, PRINT, REOPEN, RIGHT
 
 PRINTER = os.environ["PRINTER"]
 ENTER, CTRL_C, CTRL_D = "\r", "\x03", "\x04"
@@ -122,6 +122,14 @@ class PanelTest(unittest.TestCase):
         self.assertEqual(self.press("w"), panel(zeros, "갅"))
         self.quit()
 
+    def test_tab_is_double_as_the_legend_says(self):
+        self.assertIn("Tab is Double", self.legend)
+        self.assertLess(max(map(width, self.legend.splitlines())), 80)
+        self.assertEqual(self.type("clw" + DOUBLE), panel("치", "ㅉ"))
+        zeros = "0" * 63
+        self.assertEqual(self.type(CLEAR + zeros + "clw" + DOUBLE), panel(zeros, "칮", was_full=True))
+        self.quit()
+
     def test_the_cursor_is_in_its_true_place_however_long_the_label_is(self):
         syllables = "".join(chr(0xB000 + 7 * count) for count in range(64))
         for text in [syllables, "1" + syllables[1:], syllables[:34], "1" + syllables[:34]]:
@@ -139,7 +147,7 @@ class PanelTest(unittest.TestCase):
         self.quit()
 
     def test_a_control_character_that_has_no_key_is_ignored(self):
-        keys = CTRL_C + CTRL_D + ENTER + PRINT + CLEAR + REOPEN + "\b"
+        keys = CTRL_C + CTRL_D + ENTER + PRINT + CLEAR + REOPEN + DOUBLE + "\b"
         for control in [chr(code) for code in range(32) if chr(code) not in keys]:
             self.type(CLEAR + "r")
             self.assertEqual(self.press(control + "k"), panel("", "가"), repr(control))
@@ -168,7 +176,7 @@ class PanelTest(unittest.TestCase):
 
     def test_drawn_keys_follow_the_model(self):
         keys = model.drawn_keys(5_000, 1, letters=60, marks=6, backspaces=20, prints=8, clears=1, edits=15,
-                                syllables=10)
+                                syllables=10, doubles=10)
         printer, label_count, last_label = model.Printer(), 0, ""
         for count, key in enumerate(keys, 1):
             if label := printer.press(key):

@@ -9,7 +9,7 @@ import unittest
 
 import model
 from model import BACKSPACE, CLEAR, DELETE, EDITS, END, HOME, LEFT, LETTERS, MARKS, PRINT, REOPEN, RIGHT
-from model import SPELLINGS, sent
+from model import DOUBLE, PARTNERS, SPELLINGS, sent
 
 PRINTER = os.environ["PRINTER"]
 
@@ -72,11 +72,11 @@ class PrinterTest(unittest.TestCase):
         self.assertEqual(labels("ekfr\b\n"), ["달"])
 
     def test_input_that_has_no_key_is_ignored(self):
-        self.assertEqual(labels("r\0\té₩😀ㅘ".encode() + b"\xff\xe3\x84k\n\xe3"), ["가"])
+        self.assertEqual(labels("r\0\vé₩😀ㅘ".encode() + b"\xff\xe3\x84k\n\xe3"), ["가"])
 
     def test_no_other_character_in_unicode_is_a_key(self):
         keys = set(LETTERS + MARKS + string.ascii_letters + BACKSPACE + PRINT + CLEAR + REOPEN + "\b\x03\x04")
-        keys.update(SPELLINGS)
+        keys.update(SPELLINGS, DOUBLE)
         codes = itertools.chain(range(0xD800), range(0xE000, 0x110000))
         others = "".join(chr(code) for code in codes if chr(code) not in keys)
         self.assertEqual(run("r" + others + "k", "--trace"), ["display: ", "display: [ㄱ]", "display: [가]"])
@@ -121,6 +121,30 @@ class PrinterTest(unittest.TestCase):
         shown = ["달갈|비", "달|갈비", "[달]|갈비", "[닭]|갈비", "닭갈비", "닭갈"]
         self.assertEqual(lines[9:], ["display: " + text for text in shown])
 
+    def test_tab_is_double(self):
+        names = ["r\tkrenrl", "aufclqhr\tdma", "rlaclw\tlro", "rp\tfksakfdl"]
+        self.assertEqual(labels("".join(name + PRINT + CLEAR for name in names)),
+                         ["깍두기", "멸치볶음", "김치찌개", "계란말이"])
+        lines = run("ㄷㅡㄹㄱ" + DOUBLE * 2 + "ㅐ" + BACKSPACE * 2, "--trace")
+        shown = ["[듥]", "들[ㄲ]", "들[ㄲ]", "들[깨]", "들[ㄲ]", "[들]"]
+        self.assertEqual(lines[4:], ["display: " + text for text in shown])
+
+    def test_the_trace_says_when_a_partner_does_not_fit(self):
+        zeros = "0" * 63
+        self.assertEqual(run(zeros + "ㅊㅣㅈ" + DOUBLE + BACKSPACE + "ㄱ" + DOUBLE, "--trace")[66:], [
+            f"display: {zeros}[칮]", "full", f"display: {zeros}[칮]", f"display: {zeros}[치]",
+            f"display: {zeros}[칙]", f"display: {zeros}[칚]",
+        ])
+
+    def test_every_syllable_can_be_typed_with_the_plain_letters_and_double(self):
+        without_shift = str.maketrans({partner: plain + DOUBLE for plain, partner in PARTNERS.items()})
+        # These end in each kind of block, and the last leaves just one place.
+        for start in ["", "ㄱ", "ㅗ", "가", "각", "갈", "갑", "닭", "0" * 63]:
+            with self.subTest(start=start):
+                first = "".join(model.KEYS.get(each, each) for each in start)
+                keys = "".join(first + spelling + PRINT + CLEAR for spelling in SPELLINGS.values())
+                self.assertEqual(labels(keys.translate(without_shift)), [start + each for each in SPELLINGS])
+
     def test_a_pasted_name_goes_in_whole(self):
         self.assertEqual(labels("김치 1/6\n"), ["김치 1/6"])
         lines = run("된장1" + REOPEN + BACKSPACE + REOPEN + BACKSPACE * 4, "--trace")
@@ -138,7 +162,7 @@ class PrinterTest(unittest.TestCase):
         self.assertEqual(labels("r\x1b[3$k\x1b[23$s\n"), ["간"])
 
     def test_a_label_is_what_was_on_the_display(self):
-        keys = list("rsefaqtRTEdwgkohjnplm 1") + [BACKSPACE] * 4 + [PRINT] * 4 + [CLEAR] + list(EDITS)
+        keys = list("rsefaqtRTEdwgkohjnplm 1") + [BACKSPACE] * 4 + [PRINT] * 4 + [CLEAR, DOUBLE] + list(EDITS)
         pressed = random.Random(1).choices(keys, k=50_000)
         lines = iter(run(sent(pressed), "--trace"))
         display = next(lines)
@@ -167,9 +191,16 @@ class PrinterTest(unittest.TestCase):
         runs = itertools.product("ㄱㅏ1" + BACKSPACE + PRINT + EDITS, repeat=4)
         self.assert_follows_the_model("".join("ㄷㅏㄹㄱㅗㅏ" + "".join(each) + CLEAR for each in runs))
 
+    def test_every_short_run_with_double_follows_the_model(self):
+        keys = "ㄱㅅㅈㅗㅐ" + DOUBLE + BACKSPACE + LEFT + REOPEN
+        for start in ["", "ㄷㅏㄹ"]:
+            with self.subTest(start=start):
+                runs = itertools.product(keys, repeat=4)
+                self.assert_follows_the_model("".join(start + "".join(each) + DOUBLE + CLEAR for each in runs))
+
     def test_every_key_follows_the_model_in_every_kind_of_block(self):
         blocks = ["", "ㄱ", "ㅗ", "ㅗㅏ", "ㄱㅗ", "ㄱㅗㅏ", "ㄱㅗㄹ", "ㄱㅗㄲ", "ㄱㅗㅏㄹㄱ"]
-        keys = LETTERS + MARKS + BACKSPACE + PRINT + CLEAR + EDITS
+        keys = LETTERS + MARKS + BACKSPACE + PRINT + CLEAR + DOUBLE + EDITS
         self.assert_follows_the_model(
             "".join("ㅁㅜ " + block + key + PRINT + CLEAR for block in blocks for key in keys))
 
@@ -180,6 +211,8 @@ class PrinterTest(unittest.TestCase):
             "long labels": dict(letters=400, marks=40, backspaces=100, prints=10, clears=1, edits=0),
             "much mending": dict(letters=20, marks=2, backspaces=6, prints=1, clears=0.5, edits=12, syllables=3),
             "mending full labels": dict(letters=40, marks=4, backspaces=8, prints=1, clears=0, edits=12, syllables=3),
+            "much doubling": dict(letters=20, marks=1, backspaces=6, prints=1, clears=0.5, edits=4, doubles=10),
+            "doubling full labels": dict(letters=40, marks=1, backspaces=8, prints=1, clears=0, edits=4, doubles=20),
         }
         for seed, (name, weights) in enumerate(typists.items()):
             with self.subTest(name):

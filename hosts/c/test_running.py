@@ -157,7 +157,8 @@ class KeypadTest(RunningTest):
             self.assertEqual(self.read_line(printer.stdout), "label: " + label)
 
     def test_drawn_keys_follow_the_model_wherever_the_output_goes(self):
-        keys = model.drawn_keys(1_000, 2, letters=60, marks=6, backspaces=20, prints=8, clears=2, edits=15)
+        keys = model.drawn_keys(1_000, 2, letters=60, marks=6, backspaces=20, prints=8, clears=2, edits=15,
+                                doubles=10)
         keyless = "\x11\x13\x16\x17\x1a\x1c"  # A terminal has uses of its own for these.
         for is_traced, is_piped, quit_key in [(False, True, CTRL_C), (True, True, CTRL_D), (True, False, CTRL_C)]:
             with self.subTest(is_traced=is_traced, is_piped=is_piped):
