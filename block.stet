@@ -94,6 +94,8 @@ fn Block.split_for(self, vowel: Vowel) -> (Block, Block) {
 
 // Returns the letter of this block's last key.
 pub fn Block.last_letter(self) -> Letter? {
+  claim if result is some(letter) { @keys().last() == letter.key() } else { self is :empty }
+
   match self {
     :empty => none
     :lone_consonant(consonant) => :consonant(consonant)
@@ -120,4 +122,18 @@ pub fn Block.without_last_letter(self) -> Block {
       :closed(initial, vowel, Final.of(final.first) else panic("a pair begins with a final"))
     }
   }
+}
+
+// So a lone letter that's doubled never belongs in the block before it.
+pub proof fn partner_joins_only_where_plain_does(shown: Char, key: Int) {
+  require spelling.is_hangul(shown)
+  claim if spelling.partner_key(key) is some(partner) and spelling.joins(shown, partner) {
+    spelling.joins(shown, key)
+  }
+
+  if spelling.partner_key(key) is none { return }
+  block = Block.of(shown) else return
+  plain = Letter.of(u32(key)) else return
+  partner = letters.partner_of(plain) else return
+  prove if block.extended(partner) is not none { block.extended(plain) is not none }
 }

@@ -1,10 +1,12 @@
 // A whole label, with a cursor. The firmware passes it keys, and reads back what to show.
 
 import hint
-import ./block { Block }
+import ./block { Block, partner_joins_only_where_plain_does }
 import ./letters { Letter }
 import ./line { Line }
-import ./spelling { can_follow, is_hangul, is_letter_key, joins, keys_after, keys_of, keys_of_all }
+import ./spelling {
+  can_follow, is_block, is_hangul, is_letter_key, joins, keys_after, keys_of, keys_of_all,
+}
 
 must not panic
 must terminate
@@ -121,6 +123,31 @@ export fn Label.press(edit self, key: u32) fails LabelRefusal {
 // where it would have if it had been typed instead. It changes nothing if there's no such letter.
 // If the partner would be a 65th character, it's refused as full, and the plain letter stays.
 export fn Label.double(edit self) fails LabelRefusal {
+  spec run = (old self).run()
+  spec keys = keys_of_all(run)
+  spec doubled = spelling.doubled_keys(run.last())
+
+  claim if doubled is some(it) and not is_block(it) and (old self).text().size == 64 {
+    fails :full
+  } else {
+    succeeds
+  }
+
+  claim if fails or doubled is none { self == old self }
+  claim @before_run() == (old self).before_run() and @after_cursor() == (old self).after_cursor()
+
+  // The partner takes the last letter's place, and no other letter is lost, repeated or moved.
+  claim if succeeds and doubled is some(it) {
+    keys_of_all(@run()) == keys[..keys.size - 1] + [it[it.size - 1]]
+  }
+
+  // It stays in the block if some block is typed that way, and otherwise stands alone after it.
+  claim if succeeds and doubled is some(it) {
+    keys_of(@run().last()) == (if is_block(it) { it } else { [it[it.size - 1]] })
+      and run[..run.size - 1].is_prefix_of(@run())
+      and @run().size == run.size + if is_block(it) { 0 } else { 1 }
+  }
+
   block = @block_before(@position)
   plain = block.last_letter() else return
   partner = letters.partner_of(plain) else return
@@ -243,11 +270,21 @@ export fn Label.clear(edit self) {
 // Types a letter as though this block were the unfinished one.
 fn Label.type_letter(edit self, block: Block, letter: Letter) fails LabelRefusal {
   proved require if letter is :vowel(vowel) { vowel.parts is none }
+  proved require block.symbol() == @run().last()
+    or spelling.doubled_keys(@run().last()) == block.keys() + [letter.key()]
   claim if succeeds {
-    keys_of_all(@run()) == keys_of_all((old self).run()) + [letter.key()]
+    keys_of_all(@run())
+      == keys_of_all((old self).run()[..max((old self).run().size - 1, 0)])
+        + block.keys()
+        + [letter.key()]
   }
 
   spec run = @run()
+  prove if run.size >= 2 { can_follow(run[run.size - 2], run[run.size - 1]) }
+  proof if run.size >= 2 {
+    partner_joins_only_where_plain_does(run[run.size - 2], Int(run[run.size - 1]))
+  }
+
   (finished, building) = block.followed_by(letter)
   shown = building.symbol() else panic("the new letter is in the block")
   if @unfinished() is some(at) and finished is :empty {
@@ -255,7 +292,14 @@ fn Label.type_letter(edit self, block: Block, letter: Letter) fails LabelRefusal
     prove @run()[..run.size - 1] == run[..run.size - 1]
   } else {
     if @line.is_full() { fail :full }
-    if finished.symbol() is some(symbol) { @line.set(@position - 1, symbol) }
+    if finished.symbol() is some(symbol) {
+      prove can_follow(symbol, shown)
+      prove if not spelling.is_syllable(symbol) { not spelling.is_syllable(run[run.size - 1]) }
+      prove keys_of(symbol)[0] == keys_of(run[run.size - 1])[0]
+      prove if run.size >= 2 { can_follow(run[run.size - 2], symbol) }
+      @line.set(@position - 1, symbol)
+    }
+
     @line.insert(@position, shown)
     @position += 1
     prove if run.size > 0 { @run()[..run.size - 1] == run[..run.size - 1] }

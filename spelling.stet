@@ -76,6 +76,25 @@ pub spec fn last_letter_added_a_block(run: [Char]) -> Bool {
       and joins(run[run.size - 2], keys[0]))
 }
 
+// Returns the key that Double puts in this one's place, if it's one of the seven plain ones.
+pub spec fn partner_key(key: Int) -> Int? {
+  if key == Int('ㄱ') { return Int('ㄲ') }
+  if key == Int('ㄷ') { return Int('ㄸ') }
+  if key == Int('ㅂ') { return Int('ㅃ') }
+  if key == Int('ㅅ') { return Int('ㅆ') }
+  if key == Int('ㅈ') { return Int('ㅉ') }
+  if key == Int('ㅐ') { return Int('ㅒ') }
+  if key == Int('ㅔ') { return Int('ㅖ') }
+  none
+}
+
+// Returns this character's keys with the last swapped for its partner, if it has one.
+pub spec fn doubled_keys(shown: Char?) -> [Int]? {
+  keys = keys_of(shown)
+  partner = try partner_key(try keys.last())
+  keys[..keys.size - 1] + [partner]
+}
+
 // So a claim about a character's keys says exactly which character it is.
 pub proof fn keys_decide_the_character(a: Char?, b: Char?) {
   claim if keys_of(a) == keys_of(b) { a == b }
