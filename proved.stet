@@ -1,6 +1,7 @@
 // What a typist can rely on over several keys. Each law is a function that calls the real exports,
 // and is only here for its claims.
 
+import ./block { partner_joins_only_where_plain_does }
 import ./hangul { Composer, Label }
 import ./label { parts_decide_the_label }
 import ./spelling {
@@ -37,6 +38,60 @@ pub fn letter_leaves_no_trace(edit label: Label, key: u32) {
   proof keys_decide_the_character(label.run().last(), run.last())
   prove label.run() == run
   proof parts_decide_the_label(label, old label)
+}
+
+// A keypad loses nothing by having no Shift. Wherever a partner's own key fits, its plain letter
+// and Double leave all of a label's state just as that key does, so no later key can tell.
+pub fn double_stands_in_for_shift(label: Label, plain: u32, partner: u32) -> Bool {
+  proved require spelling.partner_key(plain) == Int(partner)
+  claim result
+
+  var shifted = copy label, doubled = copy label
+  shifted.press(partner) catch _ { return true }
+
+  spec run = label.run()
+  proof if run.last() is some(last) { partner_joins_only_where_plain_does(last, plain) }
+  prove spelling.is_letter_key(plain) and spelling.is_letter_key(partner)
+  prove is_vowel_key(plain) == is_vowel_key(partner)
+  prove if run.last() is some(last) and spelling.joins(last, partner) {
+    spelling.joins(last, plain)
+  }
+
+  doubled.press(plain) catch _ { return false }
+  spec typed = doubled.run()
+  proof spelling.keys_of_the_last_two(run)
+  proof spelling.keys_of_the_last_two(typed)
+  prove keys_of(typed.last()).last() == Int(plain)
+  spec keys = keys_of(typed.last())
+  spec swapped = keys[..keys.size - 1] + [Int(partner)]
+  prove spelling.doubled_keys(typed.last()) == swapped
+  prove keys_of_all(typed) == keys_of_all(run) + [Int(plain)]
+  prove keys_of_all(typed)[..keys_of_all(typed).size - 1] == keys_of_all(run)
+  prove if typed.size > run.size { swapped == keys_of(shifted.run().last()) }
+  prove if typed.size > run.size { spelling.is_block(swapped) }
+  prove if typed.size == run.size { swapped == keys_of(run.last()) + [Int(partner)] }
+  prove if typed.size == run.size and run.last() is some(last) {
+    spelling.is_block(swapped) == spelling.joins(last, partner)
+  } by {
+    unfold spelling.joins(run[run.size - 1], partner) 1
+  }
+
+  doubled.double() catch _ { return false }
+
+  spec a = doubled.run()
+  spec b = shifted.run()
+  prove keys_of_all(a) == keys_of_all(b)
+  prove a.size == b.size
+  prove keys_of(a.last()) == keys_of(b.last())
+  proof keys_decide_the_character(a.last(), b.last())
+  proof spelling.keys_of_the_last_two(a)
+  proof spelling.keys_of_the_last_two(b)
+  prove if a.size >= 2 { a[..a.size - 2] == b[..b.size - 2] }
+  prove if a.size >= 2 { keys_of(a[a.size - 2]) == keys_of(b[b.size - 2]) }
+  proof if a.size >= 2 { keys_decide_the_character(a[a.size - 2], b[b.size - 2]) }
+  prove a == b
+  proof parts_decide_the_label(doubled, shifted)
+  doubled == shifted
 }
 
 // A wrong letter that joined the block is undone by one Backspace.

@@ -22,3 +22,9 @@ test "a letter and a backspace leave a label as it was" {
   letter_leaves_no_trace(edit label, u32(Int('ㅏ')))
   expect label.text() == ['김'] and label.unfinished() == 0
 }
+
+test "a plain letter and double do what the partner's own key does" {
+  var label = Label.new()
+  for key in codes("ㅊㅣ") { label.press(key) }
+  expect double_stands_in_for_shift(label, u32(Int('ㅈ')), u32(Int('ㅉ')))
+}
