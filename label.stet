@@ -279,6 +279,7 @@ fn Label.type_letter(edit self, block: Block, letter: Letter) fails LabelRefusal
         + [letter.key()]
   }
 
+  // If a lone letter is doubled, its partner has to be able to stand where it did.
   spec run = @run()
   prove if run.size >= 2 { can_follow(run[run.size - 2], run[run.size - 1]) }
   proof if run.size >= 2 {
@@ -293,9 +294,8 @@ fn Label.type_letter(edit self, block: Block, letter: Letter) fails LabelRefusal
   } else {
     if @line.is_full() { fail :full }
     if finished.symbol() is some(symbol) {
+      // The finished block may have lost a letter, but it still suits both of its neighbors.
       prove can_follow(symbol, shown)
-      prove if not spelling.is_syllable(symbol) { not spelling.is_syllable(run[run.size - 1]) }
-      prove keys_of(symbol)[0] == keys_of(run[run.size - 1])[0]
       prove if run.size >= 2 { can_follow(run[run.size - 2], symbol) }
       @line.set(@position - 1, symbol)
     }

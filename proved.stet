@@ -49,35 +49,32 @@ pub fn double_stands_in_for_shift(label: Label, plain: u32, partner: u32) -> Boo
   var shifted = copy label, doubled = copy label
   shifted.press(partner) catch _ { return true }
 
+  // The partner fitted, so the plain letter does too.
   spec run = label.run()
   proof if run.last() is some(last) { partner_joins_only_where_plain_does(last, plain) }
   prove spelling.is_letter_key(plain) and spelling.is_letter_key(partner)
   prove is_vowel_key(plain) == is_vowel_key(partner)
-  prove if run.last() is some(last) and spelling.joins(last, partner) {
-    spelling.joins(last, plain)
-  }
-
   doubled.press(plain) catch _ { return false }
+
+  // Double will add a block only if the plain letter joined one that the partner can't.
   spec typed = doubled.run()
-  proof spelling.keys_of_the_last_two(run)
-  proof spelling.keys_of_the_last_two(typed)
-  prove keys_of(typed.last()).last() == Int(plain)
   spec keys = keys_of(typed.last())
   spec swapped = keys[..keys.size - 1] + [Int(partner)]
+  proof spelling.keys_of_the_last_two(run)
+  proof spelling.keys_of_the_last_two(typed)
   prove spelling.doubled_keys(typed.last()) == swapped
-  prove keys_of_all(typed) == keys_of_all(run) + [Int(plain)]
   prove keys_of_all(typed)[..keys_of_all(typed).size - 1] == keys_of_all(run)
   prove if typed.size > run.size { swapped == keys_of(shifted.run().last()) }
   prove if typed.size > run.size { spelling.is_block(swapped) }
   prove if typed.size == run.size { swapped == keys_of(run.last()) + [Int(partner)] }
   prove if typed.size == run.size and run.last() is some(last) {
     spelling.is_block(swapped) == spelling.joins(last, partner)
-  } by {
-    unfold spelling.joins(run[run.size - 1], partner) 1
   }
 
   doubled.double() catch _ { return false }
 
+  // So both runs have the same keys and the same size, and only their last two characters could
+  // differ.
   spec a = doubled.run()
   spec b = shifted.run()
   prove keys_of_all(a) == keys_of_all(b)
