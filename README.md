@@ -7,6 +7,10 @@ Korean typing for a label printer's C firmware. A *label* keeps up to 64 charact
 | ㄱ ㅏ ㄴ ㅏ | 가 | 나 |
 | ㄷ ㅏ ㄹ ㄱ ㅣ | 달 | 기 |
 | ㄱ ㅗ ㅏ Backspace | | 고 |
+| ㅂ ㅗ ㄱ Double | | 볶 |
+| ㅊ ㅣ ㅈ Double | 치 | ㅉ |
+
+Double is for a keypad that has no Shift, and only a label has it. With it, the 26 plain letters type every syllable.
 
 A label is 280 bytes and a composer is four. The library's code is about 18 KB, and it needs no heap or C library. It builds only for 64-bit processors. NOTES.md describes the two-set keypad, each key's rules, and what happens to lone letters.
 
@@ -107,9 +111,11 @@ These hold for every key, whatever was typed before. They're stated on the expor
 Of a label, where the *run* is the letters that were typed in a row:
 
 - If a letter is accepted, `backspace` then leaves all of the label's state as it was before the letter. This one is in proved.stet.
-- `press`, `backspace` and `reopen` never change the text after the cursor, and a key that's refused changes nothing.
+- Wherever one of ㄲ ㄸ ㅃ ㅆ ㅉ ㅒ ㅖ is accepted, so are its plain letter and `double`, and they leave all of the label's state just as it would. This one is in proved.stet too.
+- `press`, `double`, `backspace` and `reopen` never change the text after the cursor, and a key that's refused changes nothing.
 - `press` refuses exactly the bad keys, and those that would make 65 characters, and says which.
 - A letter is added once to the end of the run, and changes nothing outside it. It joins the unfinished block if some block is typed that way, and otherwise begins a new one, where a vowel takes just a final's last consonant. Any other character goes in as it is, and ends the run.
+- `double` swaps just the run's last letter for its partner, and changes nothing outside the run. The partner stays in the block if some block is typed that way, and otherwise stands alone after it, which is the only time that a full label refuses it. With no run, or any other last letter, it changes nothing.
 - `backspace` takes just the run's last letter, or with no run, the whole character before the cursor.
 - `reopen` makes a run of just the character before the cursor, if the keypad can type it and nothing is unfinished. Otherwise it changes nothing.
 - `finish` ends the run, and leaves the text and the cursor as they were. The cursor keys, `delete` and `clear` do just what the table says.
@@ -138,6 +144,7 @@ They all assume a label or a composer that `new` made, that nothing else has wri
 `stet test --scripts` runs all of these. It needs `python3`, `size`, and a `cc` that has the address and undefined-behavior sanitizers.
 
 - **That the proofs' spellings are really Korean's.** Every key is tried in each of a composer's 11,213 states against a separate model, generated keys are tried on a label against another, and all 11,172 syllables are typed and reopened on a label from C, spelled by their names in Unicode's database.
+- **That the 26 plain letters and Double type every syllable.** All 11,172 are typed that way on an empty label, after each kind of block and in a label's last place.
 - **All of the C in hosts/c/,** so also that the display shows the text and the cursor, and that Print puts just that text on the label. test/hosts.sh types on the printer through a pipe and a terminal, and after each key compares the display and any label with hosts/c/model.py. It also feeds it random bytes and input that has no key, and then does it all again under the sanitizers. Other tests stop the printer with signals, failed reads and writes and a lack of memory, and check what it says and that the terminal is restored. The terminal's bytes are compared, and the cursor's place is checked on a model of an 80 by 24 screen, but not on a real one.
 - **The sizes of the state and the code, and doing without a heap or a C library.** test/bare.sh links and runs a caller that has neither, and allows the library 20 KB. It's skipped unless the machine is x86-64 Linux.
 - **This page's commands, its first table and its C examples.** test/readme.py runs them as they're written here.

@@ -44,7 +44,8 @@ class ReadmeTest(unittest.TestCase):
         rows = re.findall(r"^\| ([ㄱ-ㅣ].*)\|(.*)\|(.*)\|$", README, re.MULTILINE)
         self.assertTrue(rows)
         for keys, finished, building in rows:
-            lines = self.shell("out/printer --trace", keys.replace("Backspace", "\b").replace(" ", ""))
+            typed = keys.replace("Backspace", "\b").replace("Double", "\t").replace(" ", "")
+            lines = self.shell("out/printer --trace", typed)
             self.assertEqual(lines[-1], f"display: {finished.strip()}[{building.strip()}]")
 
     def assert_prints(self, example, characters):
