@@ -12,7 +12,7 @@ Korean typing for a label printer's C firmware. A *label* keeps up to 64 charact
 
 Double is for a keypad that has no Shift, and only a label has it. With it, the 26 plain letters type every syllable.
 
-A label is 280 bytes and a composer is four. The library's code is about 18 KB, and it needs no heap or C library. It builds only for 64-bit processors. NOTES.md describes the two-set keypad, each key's rules, and what happens to lone letters.
+A label is 280 bytes and a composer is four. The library's code is about 19 KB, and it needs no heap or C library. It builds only for 64-bit processors. NOTES.md describes the two-set keypad, each key's rules, and what happens to lone letters.
 
 ## Try it
 This builds the library, and a printer that's simulated in a UTF-8 terminal:

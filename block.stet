@@ -46,11 +46,11 @@ pub fn Block.of(symbol: Char) -> Block? {
     return :closed(initial, vowel, final)
   }
 
-  if Vowel.all.first_where(vowel => vowel.symbol == symbol) is some(vowel) {
-    return :lone_vowel(vowel)
-  }
+  // Unicode has the lone vowels in a row, in the table's order.
+  if symbol is 'ㅏ'..='ㅣ' { return :lone_vowel(Vowel.all[Int(symbol) - Int('ㅏ')]) }
 
-  :lone_consonant(try Consonant.all.first_where(consonant => consonant.symbol == symbol))
+  letter = try Letter.of(u32(Int(symbol)))
+  if letter is :consonant(consonant) { :lone_consonant(consonant) } else { none }
 }
 
 // Returns the block that this letter finishes, which may be empty, and the one that's being built.

@@ -1,6 +1,5 @@
 // A whole label, with a cursor. The firmware passes it keys, and reads back what to show.
 
-import hint
 import ./block { Block, partner_joins_only_where_plain_does }
 import ./letters { Letter }
 import ./line { Line }
@@ -315,7 +314,6 @@ fn Label.type_letter(edit self, block: Block, letter: Letter) fails LabelRefusal
 fn Label.block_before(self, end: Int) -> Block {
   proved require end <= @position
 
-  hint.no_inline()  // A copy for each call would take too much of the firmware's memory.
   if end <= @run_start { return :empty }
   Block.of(@text()[end - 1]) else panic("a run has only blocks")
 }

@@ -24,4 +24,4 @@ for optimization in -O0 -O2 -Os; do
 done
 
 bytes=$(size --totals dist/bare/libhangul.a | awk 'END { print $4 }')
-[ "$bytes" -le $((20 * 1024)) ] || fail "the library takes $bytes bytes, and README.md says about 18 KB"
+[ "$bytes" -le $((20 * 1024)) ] || fail "the library takes $bytes bytes, and README.md says about 19 KB"
