@@ -104,37 +104,39 @@ Here the firmware keeps the finished text, and shows the unfinished syllable aft
 ## Limits
 - A plain pipe doesn't say when a name was too long. `out/printer < names.txt` prints what fitted of it, and only the trace and the panel say that the label is full.
 - The letters of a 65th syllable can change the 64th, since a letter that joins the unfinished block still fits. If the 64th is 치, typing 전 makes it 칮 before ㅓ and ㄴ are refused. One Backspace takes back each letter that joined.
+- On a full label, a Double after a refused letter works on the last letter that was accepted. If the unfinished block is 국, ㄷ is refused and Double then makes it 굮. Backspace and ㄱ put it back.
 
 ## What's proved
-These hold for every key, whatever was typed before. They're stated on the exports in label.stet and hangul.stet, in terms of spelling.stet, which says which keys type each character.
+These hold for every key, whatever was typed before. A *block* is one syllable, or a letter that stands alone. The *run* is the letters that were just typed in a row, and its last block is the unfinished one.
 
-Of a label, where the *run* is the letters that were typed in a row:
+Of a label:
 
-- If a letter is accepted, `backspace` then leaves all of the label's state as it was before the letter. This one is in proved.stet.
-- Wherever one of ㄲ ㄸ ㅃ ㅆ ㅉ ㅒ ㅖ is accepted, so are its plain letter and `double`, and they leave all of the label's state just as it would. This one is in proved.stet too.
-- `press`, `double`, `backspace` and `reopen` never change the text after the cursor, and a key that's refused changes nothing.
-- `press` refuses exactly the bad keys, and those that would make 65 characters, and says which.
-- A letter is added once to the end of the run, and changes nothing outside it. It joins the unfinished block if some block is typed that way, and otherwise begins a new one, where a vowel takes just a final's last consonant. Any other character goes in as it is, and ends the run.
-- `double` swaps just the run's last letter for its partner, and changes nothing outside the run. The partner stays in the block if some block is typed that way, and otherwise stands alone after it, which is the only time that a full label refuses it. With no run, or any other last letter, it changes nothing.
+- A letter is added once to the end of the run, and changes nothing outside it. It joins the unfinished block if the two make one block, and otherwise begins a new one. A vowel after a final consonant takes just the last consonant with it, so 닭 and ㅣ make 달기.
+- Any other character that's accepted goes in as it is, and ends the run.
+- `press` refuses only a bad key or one that would make 65 characters. It always refuses those, and says which it was.
+- `double` swaps just the run's last letter for its partner, such as ㄱ for ㄲ, and changes nothing outside the run. With no run, or a last letter that has no partner, it changes nothing.
+- The partner stays in its block if it fits there, as in 볶. Otherwise it stands alone after it, as in 치ㅉ, and `double` is refused only if that would make 65 characters.
+- Wherever ㄲ ㄸ ㅃ ㅆ ㅉ ㅒ or ㅖ would be accepted, its plain letter and then `double` are too, and leave the label in exactly the same state. If there's no room for the partner, those two keys can still change the unfinished block (see Limits).
+- If a letter is accepted, `backspace` then leaves the label in exactly the state that it had before the letter.
 - `backspace` takes just the run's last letter, or with no run, the whole character before the cursor.
 - `reopen` makes a run of just the character before the cursor, if the keypad can type it and nothing is unfinished. Otherwise it changes nothing.
-- `finish` ends the run, and leaves the text and the cursor as they were. The cursor keys, `delete` and `clear` do just what the table says.
+- `finish` ends the run, and leaves the text and the cursor as they were. The cursor keys, `delete` and `clear` do just what the label's table above says.
+- `press`, `double`, `backspace` and `reopen` never change the text after the cursor, and a key that's refused changes nothing.
 - No call panics or runs forever.
 
 Of a composer:
 
 - `press` accepts exactly the 33 letters. A key that's refused leaves the syllable as it was.
 - No letter is lost, repeated or reordered: what `press` returns spells the old syllable and then the new letter.
-- A vowel after a final takes just its last consonant. Any other letter joins the block if some block is typed that way, and otherwise the block is finished as it stood.
+- A vowel after a final consonant takes just the last consonant with it. Any other letter joins the unfinished block if the two make one block, and otherwise that block is finished as it stood.
 - `backspace` takes just the last letter of an unfinished syllable, and says when there was none.
 - `finish` returns exactly the syllable that was last reported, and leaves nothing behind.
 - Only Hangul comes out: a whole syllable, or a lone consonant or vowel.
-- No call panics or runs forever.
-
-Two more, in proved.stet, are about a composer and several keys:
-
 - Typing the keys of any syllable, after anything at all, builds that syllable and finishes just what was shown before it.
 - If a letter finished nothing, one `backspace` brings back exactly what was shown before it.
+- No call panics or runs forever.
+
+The claims are on the exports in label.stet and hangul.stet, and those about several keys in a row are in proved.stet. They rely on spelling.stet to say which keys type each character and which letters are partners. That it has those right is only tested.
 
 The proofs are about the Stet source, and stop at the exports. They don't cover the compiler, the C that it generates, or what the firmware does with the answers.
 
