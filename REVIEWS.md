@@ -6,7 +6,7 @@
 ### For the owner to decide
 Each of these follows README.md or NOTES.md as they stand, but could put wrong text on a jar.
 
-1. **On a full label, a Double that was meant for a refused letter changes the letter before it.** Type 63 characters, then ㄱ ㅜ ㄱ for 국, and then 떡 as ㄷ Double ㅓ ㄱ. The ㄷ is refused, so Double swaps 국's last ㄱ, and Print prints 굮. With ㄸ's own key, it prints 국. That Double also takes "The label is full." off the panel, and one Backspace doesn't undo it, since that leaves 구. README.md's limits name only the letters that join the last block, as in 치 and 전 printing 칮, or 고 and 빠 printing 과. Should a Double straight after a refused key be refused too?
+1. **On a full label, a Double that was meant for a refused letter changes the letter before it.** Type 63 characters, then ㄱ ㅜ ㄱ for 국, and then 떡 as ㄷ Double ㅓ ㄱ. The ㄷ is refused, so Double swaps 국's last ㄱ, and Print prints 굮. With ㄸ's own key, it prints 국. That Double also takes "The label is full." off the panel, and one Backspace doesn't undo it, since that leaves 구. README.md now gives this as a limit, beside the letters that join the last block, as when 치 and 전 print 칮, or 고 and 빠 print 과. Should a Double straight after a refused key be refused too?
 2. **The simulated printer drops pasted or piped characters that it has no key for, and says nothing.** `배추·무 ₩5,000 1½ 5℃ 3×4` prints `배추무 5,000 1 5 34`. `김치 1/6` prints ` 1/6` if its syllables are decomposed (NFD), and loses its name in EUC-KR too. Latin letters are keys, so `김치 500g` prints `김치 500ㅎ`. The library itself takes any of those characters as finished text. Should the printer take them, or say that it dropped them?
 3. **A file of names prints each one after all those before it.** README.md mentions `out/printer < names.txt`, but Print keeps the text, so the lines `김치` and `깍두기` print `김치` and then `김치깍두기`, unless each line begins with Ctrl-U. Once the label is full, later names are lost with no warning, and a last line with no newline isn't printed. Is a plain list meant to work?
 4. **A tab between columns is Double.** `ㄱㅜㄱ`, a tab and `3000` print `굮3000`. After the whole syllable `국` it does nothing, and they print `국3000`.
