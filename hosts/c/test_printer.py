@@ -24,6 +24,10 @@ def labels(keys):
     return [line.removeprefix("label: ") for line in run(keys)]
 
 
+def warning(print_number):
+    return f"printer: some input was left out of Print {print_number}"
+
+
 class PrinterTest(unittest.TestCase):
     def assert_follows_the_model(self, keys):
         """Checks the display after each key, and each label."""
@@ -73,6 +77,21 @@ class PrinterTest(unittest.TestCase):
 
     def test_input_that_has_no_key_is_ignored(self):
         self.assertEqual(labels("r\0\vé₩😀ㅘ".encode() + b"\xff\xe3\x84k\n\xe3"), ["가"])
+
+    def assert_prints(self, data, labels, warned):
+        """Checks the labels on standard output, and which Prints standard error warns of."""
+        done = subprocess.run([PRINTER], input=data, capture_output=True, timeout=60)
+        self.assertEqual(done.stdout.decode(), "".join(f"label: {label}\n" for label in labels))
+        self.assertEqual(done.stderr.decode(), "".join(warning(number) + "\n" for number in warned))
+        self.assertEqual(done.returncode, 0)
+
+    def test_each_print_warns_of_a_dropped_character_until_clear(self):
+        self.assert_prints(f"김치 1½ 3×4\n\n{CLEAR}무\n".encode(), ["김치 1 34", "김치 1 34", "무"], warned=[1, 2])
+
+    def test_an_empty_print_counts_and_a_stray_byte_warns(self):
+        decomposed = "\u1100\u1175\u11b7\u110e\u1175"
+        self.assert_prints(f"{decomposed}\n{CLEAR}\ufeff김치\x1b[A\n".encode() + b"\xff\n",
+                           ["김치", "김치"], warned=[1, 3])
 
     def test_no_other_character_in_unicode_is_a_key(self):
         keys = set(LETTERS + MARKS + string.ascii_letters + BACKSPACE + PRINT + CLEAR + REOPEN + "\b\x03\x04")
