@@ -4,6 +4,7 @@ It shares no tables with the library, since it spells each block by Unicode's ow
 """
 
 import random
+import re
 import string
 import unicodedata
 
@@ -20,11 +21,16 @@ SEQUENCES = {
 }
 EDITS = LEFT + RIGHT + HOME + END + DELETE + REOPEN
 
+# This stands for any character or stray byte that's left out because the keypad has no key for it.
+NO_KEY = "½"
+
 CONSONANTS = "ㄱㄲㄴㄷㄸㄹㅁㅂㅃㅅㅆㅇㅈㅉㅊㅋㅌㅍㅎ"
 VOWELS = "ㅏㅐㅑㅒㅓㅔㅕㅖㅗㅛㅜㅠㅡㅣ"
 LETTERS = CONSONANTS + VOWELS
 PARTNERS = dict(zip("ㄱㄷㅂㅅㅈㅐㅔ", "ㄲㄸㅃㅆㅉㅒㅖ"))
 MARKS = " " + string.digits + string.punctuation
+LAYOUT = dict(zip("qwertyuiopasdfghjklzxcvbnm", "ㅂㅈㄷㄱㅅㅛㅕㅑㅐㅔㅁㄴㅇㄹㅎㅗㅓㅏㅣㅋㅌㅊㅍㅠㅜㅡ"))
+LAYOUT.update({latin.upper(): PARTNERS.get(letter, letter) for latin, letter in LAYOUT.items()})
 
 COMPOUND_VOWELS = {
     "WA": "O-A", "WAE": "O-AE", "OE": "O-I", "WEO": "U-EO", "WE": "U-E", "WI": "U-I", "YI": "EU-I",
@@ -52,6 +58,18 @@ def sent(keys):
     return "".join(SEQUENCES.get(key, [key])[0] for key in keys)
 
 
+def keys_in(data):
+    """Returns the keys that these bytes stand for, if they come without a pause."""
+    keys = {key: key for key in [*LETTERS, *MARKS, *SPELLINGS, BACKSPACE, PRINT, CLEAR, REOPEN, DOUBLE]}
+    keys |= LAYOUT | {"\b": BACKSPACE} | {form: key for key, forms in SEQUENCES.items() for form in forms}
+    pieces = re.findall(r"\x1b[\[O]\[?[ -#%-?]*[$@-~]?|.", data.decode(errors="replace"), re.DOTALL)
+    return "".join(keys.get(piece, "" if piece.isascii() or piece == "\ufeff" else NO_KEY) for piece in pieces)
+
+
+def warning(print_number):
+    return f"printer: some input was left out of Print {print_number}"
+
+
 class Printer:
     def __init__(self):
         self.text = ""  # What's finished before the cursor.
@@ -59,6 +77,8 @@ class Printer:
         self.history = []  # What those two were before each letter of the run.
         self.after = ""  # What's after the cursor.
         self.was_full = False
+        self.has_left_out = False
+        self.print_count = 0
 
     @property
     def building(self):
@@ -74,8 +94,20 @@ class Printer:
         after = "|" + self.after if self.after else ""
         return ["full"] * self.was_full + ["display: " + self.text + building + after]
 
+    def lines_after(self, key, is_traced=True):
+        """Presses a key, and returns what's written without the panel, to either stream."""
+        label = self.press(key)
+        lines = [warning(self.print_count)] if key == PRINT and self.has_left_out else []
+        lines += ["label: " + label] if label else []
+        return lines + (self.trace() if is_traced and key != NO_KEY else [])
+
     def press(self, key):
         """Returns the label that this key prints, if it prints one."""
+        if key == NO_KEY:
+            self.has_left_out = True
+            return None
+        self.has_left_out &= key != CLEAR
+        self.print_count += key == PRINT
         before = self.text, self.keys, self.history
         self.obey(key)
         self.was_full = len(self.whole) > 64
@@ -127,9 +159,10 @@ class Printer:
         self.keys = keys
 
 
-def drawn_keys(count, seed, *, letters, marks, backspaces, prints, clears, edits, syllables=0, doubles=0):
+def drawn_keys(count, seed, *, letters, marks, backspaces, prints, clears, edits, syllables=0, doubles=0,
+               keyless=0):
     """Draws keys at random, with a weight for each kind. Half of the letters are vowels."""
-    kinds = [CONSONANTS, VOWELS, MARKS, BACKSPACE, PRINT, CLEAR, EDITS, list(SPELLINGS), DOUBLE]
-    weights = [letters / 2, letters / 2, marks, backspaces, prints, clears, edits, syllables, doubles]
+    kinds = [CONSONANTS, VOWELS, MARKS, BACKSPACE, PRINT, CLEAR, EDITS, list(SPELLINGS), DOUBLE, NO_KEY]
+    weights = [letters / 2, letters / 2, marks, backspaces, prints, clears, edits, syllables, doubles, keyless]
     draw = random.Random(seed)
     return "".join(draw.choice(kind) for kind in draw.choices(kinds, weights, k=count))

@@ -11,7 +11,7 @@ import unicodedata
 import unittest
 
 import model
-from model import BACKSPACE, CLEAR, DOUBLE, HOME, PRINT, REOPEN, RIGHT
+from model import BACKSPACE, CLEAR, DOUBLE, HOME, NO_KEY, PRINT, REOPEN, RIGHT
 
 PRINTER = os.environ["PRINTER"]
 ENTER, CTRL_C, CTRL_D = "\r", "\x03", "\x04"
@@ -23,7 +23,7 @@ def width(text):
     return sum(2 if unicodedata.east_asian_width(character) == "W" else 1 for character in text)
 
 
-def panel(text="", building="", label_count=0, label="", *, after="", was_full=False):
+def panel(text="", building="", label_count=0, label="", *, after="", was_full=False, has_left_out=False):
     """Returns what should be drawn below the legend."""
     whole = text + building + after
     pieces = [*text, *(UNDERLINE + each + NORMAL for each in building), *after, ""]
@@ -33,7 +33,8 @@ def panel(text="", building="", label_count=0, label="", *, after="", was_full=F
         pieces.insert(too_far[0], "\r\n" + " " * 11)
     printed = f"\r\n\r\n  Label {label_count}: {REVERSE} {label} {NORMAL}" if label_count else ""
     full = "\r\n  The label is full." if was_full else ""
-    return f"  Display: {''.join(pieces)}{full}{printed}{RESTORE_CURSOR}"
+    left_out = "\r\n  Some input was left out." if has_left_out else ""
+    return f"  Display: {''.join(pieces)}{full}{left_out}{printed}{RESTORE_CURSOR}"
 
 
 def screen(drawn):
@@ -122,6 +123,13 @@ class PanelTest(unittest.TestCase):
         self.assertEqual(self.press("w"), panel(zeros, "갅"))
         self.quit()
 
+    def test_it_says_at_once_that_a_character_was_dropped_and_until_clear(self):
+        self.assertEqual(self.type("r" + NO_KEY), panel("", "ㄱ", has_left_out=True))
+        self.assertEqual(self.type("k" + ENTER), panel("가", "", 1, "가", has_left_out=True))
+        self.assertEqual(self.press(CLEAR), panel("", "", 1, "가"))
+        self.assertEqual(self.press("\ufeffr"), panel("", "ㄱ", 1, "가"))
+        self.quit()
+
     def test_tab_is_double_as_the_legend_says(self):
         self.assertIn("Tab is Double", self.legend)
         self.assertLess(max(map(width, self.legend.splitlines())), 80)
@@ -176,13 +184,16 @@ class PanelTest(unittest.TestCase):
 
     def test_drawn_keys_follow_the_model(self):
         keys = model.drawn_keys(5_000, 1, letters=60, marks=6, backspaces=20, prints=8, clears=1, edits=15,
-                                syllables=10, doubles=10)
+                                syllables=10, doubles=10, keyless=1)
         printer, label_count, last_label = model.Printer(), 0, ""
         for count, key in enumerate(keys, 1):
+            if key == NO_KEY and printer.has_left_out:
+                os.write(self.ours, key.encode())  # There's nothing new to draw.
+                continue
             if label := printer.press(key):
                 label_count, last_label = label_count + 1, label
             wanted = panel(printer.text, printer.building, label_count, last_label,
-                           after=printer.after, was_full=printer.was_full)
+                           after=printer.after, was_full=printer.was_full, has_left_out=printer.has_left_out)
             self.assertEqual(self.press(ENTER if key == PRINT else key), wanted, f"at key {count}")
         self.quit()
 

@@ -9,35 +9,33 @@ import unittest
 
 import model
 from model import BACKSPACE, CLEAR, DELETE, EDITS, END, HOME, LEFT, LETTERS, MARKS, PRINT, REOPEN, RIGHT
-from model import DOUBLE, PARTNERS, SPELLINGS, sent
+from model import DOUBLE, PARTNERS, SPELLINGS, sent, warning
 
 PRINTER = os.environ["PRINTER"]
 
 
 def run(keys, *options):
+    """Returns the lines of both streams, in the order that they were written."""
     data = keys if isinstance(keys, bytes) else keys.encode()
-    done = subprocess.run([PRINTER, *options], input=data, stdout=subprocess.PIPE, check=True, timeout=60)
+    done = subprocess.run([PRINTER, *options], input=data, stdout=subprocess.PIPE, stderr=subprocess.STDOUT,
+                          timeout=60)
+    assert done.returncode == 0, done.stdout[-4000:].decode(errors="replace")
     return done.stdout.decode().splitlines()
 
 
 def labels(keys):
+    """Returns each label's text, and any warnings among them."""
     return [line.removeprefix("label: ") for line in run(keys)]
 
 
-def warning(print_number):
-    return f"printer: some input was left out of Print {print_number}"
-
-
 class PrinterTest(unittest.TestCase):
-    def assert_follows_the_model(self, keys):
-        """Checks the display after each key, and each label."""
-        lines = iter(run(sent(keys), "--trace"))
+    def assert_follows_the_model(self, keys, data=None):
+        """Checks the display after each key, and each label and warning."""
+        lines = iter(run(data or sent(keys), "--trace"))
         self.assertEqual(next(lines), "display: ")
         printer = model.Printer()
         for count, key in enumerate(keys, 1):
-            label = printer.press(key)
-            wanted = ["label: " + label] if label else []
-            wanted += printer.trace()
+            wanted = printer.lines_after(key)
             self.assertEqual([next(lines, None) for _ in wanted], wanted,
                              f"at key {count}, the last of {keys[max(count - 12, 0):count]!r}")
         self.assertEqual(list(lines), [])
@@ -75,8 +73,8 @@ class PrinterTest(unittest.TestCase):
     def test_ctrl_h_is_backspace_too(self):
         self.assertEqual(labels("ekfr\b\n"), ["달"])
 
-    def test_input_that_has_no_key_is_ignored(self):
-        self.assertEqual(labels("r\0\vé₩😀ㅘ".encode() + b"\xff\xe3\x84k\n\xe3"), ["가"])
+    def test_input_that_has_no_key_types_nothing(self):
+        self.assertEqual(labels("r\0\vé₩😀ㅘ".encode() + b"\xff\xe3\x84k\n\xe3"), [warning(1), "가"])
 
     def assert_prints(self, data, labels, warned):
         """Checks the labels on standard output, and which Prints standard error warns of."""
@@ -100,6 +98,30 @@ class PrinterTest(unittest.TestCase):
         others = "".join(chr(code) for code in codes if chr(code) not in keys)
         self.assertEqual(run("r" + others + "k", "--trace"), ["display: ", "display: [ㄱ]", "display: [가]"])
 
+    def test_each_character_beyond_ascii_is_printed_or_warned_of(self):
+        codes = itertools.chain(range(0x80, 0xD800), range(0xE000, 0x10000), range(0x10000, 0x110000, 0xFF))
+        pasted = [chr(code) for code in codes if code != 0xFEFF]
+        lines = labels("".join(CLEAR + character + PRINT for character in pasted))
+        self.assertEqual(len(lines), len(pasted))
+        for number, (character, line) in enumerate(zip(pasted, lines), 1):
+            self.assertEqual(line, character if character in LETTERS or character in SPELLINGS else warning(number))
+
+    def test_drawn_bytes_follow_the_model(self):
+        # Clear and Print are common, so that one warning seldom hides the lack of another.
+        kinds = [
+            [bytes([byte]) for byte in range(128) if byte not in b"\x03\x04"],
+            [bytes([byte]) for byte in range(128, 256)],
+            [each.encode()[:size] for each in "ㄱㅏ김ㅘé₩😀\x85\u1100\ufeff" for size in (1, 2, 3, 4)],
+            [b"\xc0\x8a", b"\xe0\x80\xb1", b"\xed\xa0\x80", b"\xf0\x8f\xbb\xbf", "\ufeff".encode()],
+            [b"\x1b", b"\x1b[", b"\x1bO", b"\x1b[A", b"\x1b[1;5"],
+            [form.encode() for forms in model.SEQUENCES.values() for form in forms],
+            [PRINT.encode()],
+            [CLEAR.encode()],
+        ]
+        draw = random.Random(1)
+        data = b"".join(draw.choice(kind) for kind in draw.choices(kinds, [8, 1, 2, 1, 3, 2, 6, 4], k=100_000))
+        self.assert_follows_the_model(model.keys_in(data), data)
+
     def test_the_printer_still_works_after_any_bytes(self):
         # Ctrl-C and Ctrl-D are left out, since they quit.
         pieces = [bytes([byte]) for byte in range(256) if byte not in b"\x03\x04"]
@@ -107,7 +129,8 @@ class PrinterTest(unittest.TestCase):
         pieces += [b"\x1b", b"\x1b[", b"\x1bO"] * 10
         noise = b"".join(random.Random(1).choices(pieces, k=500_000))
         printed = labels(noise + (CLEAR + "rlacl" + PRINT).encode())
-        self.assertLessEqual(set("".join(printed)), set(model.BLOCKS.values()) | set(MARKS))
+        texts = [line for line in printed if not line.startswith(warning(""))]
+        self.assertLessEqual(set("".join(texts)), set(model.BLOCKS.values()) | set(MARKS))
         self.assertEqual(printed[-1], "김치")
 
     def test_other_arrows_and_function_keys_type_nothing(self):

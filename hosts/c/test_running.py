@@ -68,6 +68,14 @@ class OutputTest(RunningTest):
         self.assertEqual(printer.wait(timeout=30), 1)
         self.assertEqual(printer.stderr.read(), b"printer: Bad file descriptor\n")
 
+    def test_labels_are_still_printed_when_nothing_reads_the_warnings(self):
+        printer = self.start([PRINTER], stdin=subprocess.PIPE, stdout=subprocess.PIPE, stderr=subprocess.PIPE)
+        printer.stderr.close()
+        printer.stdin.write(("rlacl" + model.NO_KEY + PRINT).encode())
+        printer.stdin.close()
+        self.assertEqual(self.read_line(printer.stdout), "label: 김치")
+        self.assertEqual(printer.wait(timeout=30), 0)
+
 
 class EndingTest(RunningTest):
     def screen_after_failure(self, printer, typist, terminal):
@@ -158,14 +166,14 @@ class KeypadTest(RunningTest):
 
     def test_drawn_keys_follow_the_model_wherever_the_output_goes(self):
         keys = model.drawn_keys(1_000, 2, letters=60, marks=6, backspaces=20, prints=8, clears=2, edits=15,
-                                doubles=10)
-        keyless = "\x11\x13\x16\x17\x1a\x1c"  # A terminal has uses of its own for these.
+                                doubles=10, keyless=1)
+        controls = "\x11\x13\x16\x17\x1a\x1c"  # A terminal has uses of its own for these.
         for is_traced, is_piped, quit_key in [(False, True, CTRL_C), (True, True, CTRL_D), (True, False, CTRL_C)]:
             with self.subTest(is_traced=is_traced, is_piped=is_piped):
                 typist, terminal = self.open_terminal()
                 settings = termios.tcgetattr(terminal)
                 printer = self.start([PRINTER, "--trace"] if is_traced else [PRINTER], stdin=terminal,
-                                     stdout=subprocess.PIPE if is_piped else terminal)
+                                     stdout=subprocess.PIPE if is_piped else terminal, stderr=subprocess.STDOUT)
                 output = printer.stdout if is_piped else typist
                 if is_traced:
                     self.assertEqual(self.read_line(output), "display: ")
@@ -173,13 +181,10 @@ class KeypadTest(RunningTest):
                 # The first label shows that the printer has started.
                 wanted = model.Printer()
                 for count, key in enumerate("1" + PRINT + keys):
-                    stray = keyless[count % len(keyless)] if count >= 2 else ""
+                    stray = controls[count % len(controls)] if count >= 2 else ""
                     typist.write((stray + model.sent(key).replace(PRINT, ENTER)).encode())
-                    if label := wanted.press(key):
-                        self.assertEqual(self.read_line(output), "label: " + label)
-                    if is_traced:
-                        for line in wanted.trace():
-                            self.assertEqual(self.read_line(output), line)
+                    for line in wanted.lines_after(key, is_traced):
+                        self.assertEqual(self.read_line(output), line)
 
                 typist.write(quit_key.encode())
                 self.assertEqual(printer.wait(timeout=30), 0)
@@ -218,7 +223,8 @@ class KeypadTest(RunningTest):
         printers = []
         for start in starts:
             typist, terminal = self.open_terminal()
-            printer = self.start([PRINTER, "--trace"], stdin=terminal, stdout=subprocess.PIPE)
+            printer = self.start([PRINTER, "--trace"], stdin=terminal, stdout=subprocess.PIPE,
+                                 stderr=subprocess.STDOUT)
             self.read_line(printer.stdout)
             printers.append((start, typist, printer))
 
