@@ -26,6 +26,8 @@ echo 'ㄷㅏㄹㄱㅣ' | out/printer --trace   # shows the display after each ke
 
 Run `out/printer` by itself to type on it, with your keyboard set to English. It draws the two-set layout. Tab is Double, so ㄱ and Tab make ㄲ. Left, Right, Home, End, Delete and Backspace edit the label, and Ctrl-R reopens the syllable before the cursor. Enter prints, Ctrl-U clears and Ctrl-D quits. You can paste a name too.
 
+The simulated keypad has no keys for characters such as ½ and ×, or for decomposed syllables. If it drops any, the panel shows `Some input was left out.` until Clear. Without the panel, each Print until Clear writes `printer: some input was left out of Print N` to standard error, where N counts every Print from 1. The label is still printed, and the exit status is still 0.
+
 ## Keep a label from C
 ```c
 #include <stdio.h>

@@ -8,6 +8,7 @@
 #include "firmware.h"
 
 enum { CTRL_C = 3, CTRL_D = 4, CTRL_R = 18, CTRL_U = 21, ESCAPE = 27, DELETE = 127 };
+enum { BYTE_ORDER_MARK = 0xFEFF };
 enum { ESCAPE_WAIT_MS = 100, KEPT_BYTES = 4 };
 
 // The letters that the standard two-set layout puts on the keys a to z.
@@ -26,7 +27,8 @@ static const struct {
     {"[3~", KEY_DELETE},
 };
 
-// Returns the keypad's key for a character from the terminal, or 0 if it has none.
+// Returns the keypad's key for a character from the terminal. If it has none, this returns NO_KEY,
+// or 0 if the character isn't text, so that nobody would miss it.
 static uint32_t key_for(wint_t typed) {
   if (typed >= 'a' && typed <= 'z') return plain[typed - 'a'];
   if (typed >= 'A' && typed <= 'Z') return shifted[typed - 'A'];
@@ -38,23 +40,23 @@ static uint32_t key_for(wint_t typed) {
   if (typed >= ' ' && typed <= '~') return typed;
   if (typed >= L'가' && typed <= L'힣') return typed;
   if (wcschr(plain, typed) || wcschr(shifted, typed)) return typed;
-  return 0;
+  return typed < 0x80 || typed == BYTE_ORDER_MARK ? 0 : NO_KEY;
 }
 
 // Reads a character of UTF-8. Anything beyond ASCII that isn't three bytes long can't be Hangul,
-// and comes back as 0.
+// and comes back as NO_KEY, as does a stray byte.
 static wint_t read_character(void) {
   int byte = getchar();
   if (byte == EOF) return WEOF;
   if (byte < 0x80) return byte;
-  if (byte < 0xE1 || byte > 0xEF) return 0;
+  if (byte < 0xE1 || byte > 0xEF) return NO_KEY;
 
   wint_t character = byte & 0x0F;
   for (int i = 0; i < 2; i++) {
     byte = getchar();
     if ((byte & 0xC0) != 0x80) {
       ungetc(byte, stdin);
-      return 0;
+      return NO_KEY;
     }
     character = character << 6 | (byte & 0x3F);
   }

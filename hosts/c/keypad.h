@@ -5,10 +5,14 @@
 #include <stdbool.h>
 #include <stdint.h>
 
+// This stands for a character or a stray byte beyond ASCII that the keypad has no key for. It's
+// Unicode's replacement character.
+enum { NO_KEY = 0xFFFD };
+
 // Call this before anything reads standard input.
 void keypad_start(void);
 
-// Waits for a key. Returns false when the input ends, or at Ctrl-C or Ctrl-D.
+// Waits for a key, or NO_KEY. Returns false when the input ends, or at Ctrl-C or Ctrl-D.
 bool keypad_read(uint32_t *key);
 
 #endif

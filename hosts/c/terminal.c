@@ -32,6 +32,12 @@ static enum { PANEL, LABELS, TRACE } mode;
 static uint32_t *last_label;
 static size_t last_label_size, label_count;
 
+// Some input since the last Clear isn't in the label.
+static bool has_left_out;
+
+// What the firmware last showed. Its text is good until the firmware's next key.
+static Display last_display;
+
 static struct termios original_settings;
 
 static void close_panel(void) {
@@ -96,6 +102,7 @@ static void draw_panel(const Display *display) {
   }
   if (display->cursor == display->text.size) fputs(SAVE_CURSOR, stdout);
   if (display->was_full) fputs("\n  The label is full.", stdout);
+  if (has_left_out) fputs("\n  Some input was left out.", stdout);
   if (label_count > 0) {
     printf("\n\n  Label %zu: " REVERSE " ", label_count);
     put_text(last_label, last_label_size);
@@ -115,6 +122,7 @@ static void trace_display(const Display *display) {
 }
 
 void display_show(const Display *display) {
+  last_display = *display;
   if (mode == PANEL) draw_panel(display);
   if (mode == TRACE) trace_display(display);
   flush_output();
@@ -132,6 +140,37 @@ void print_head_print(const uint32_t *text, size_t size) {
     put_text(text, size);
     putchar('\n');
     flush_output();
+  }
+}
+
+// The panel says so at once. The firmware gets no key, so the trace has no line for it.
+static void leave_out(void) {
+  if (has_left_out) return;
+  has_left_out = true;
+  if (mode == PANEL) draw_panel(&last_display);
+  flush_output();
+}
+
+// The label is still printed if nothing reads standard error.
+static void warn_of_print(size_t number) {
+  void (*handler)(int) = signal(SIGPIPE, SIG_IGN);
+  fprintf(stderr, "printer: some input was left out of Print %zu\n", number);
+  signal(SIGPIPE, handler);
+}
+
+static void pass_keys(Firmware *firmware) {
+  size_t print_count = 0;  // Unlike label_count, this counts a Print of an empty display.
+  for (uint32_t key; keypad_read(&key);) {
+    if (key == NO_KEY) {
+      leave_out();
+      continue;
+    }
+    if (key == KEY_CLEAR) has_left_out = false;
+    if (key == KEY_PRINT) {
+      print_count++;
+      if (has_left_out && mode != PANEL) warn_of_print(print_count);
+    }
+    firmware_key(firmware, key);
   }
 }
 
@@ -179,7 +218,7 @@ int main(int argc, char **argv) {
 
   Firmware firmware;
   firmware_start(&firmware);
-  for (uint32_t key; keypad_read(&key);) firmware_key(&firmware, key);
+  pass_keys(&firmware);
 
   if (ferror(stdin)) fail();
   close_panel();
