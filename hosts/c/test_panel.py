@@ -11,7 +11,7 @@ import unicodedata
 import unittest
 
 import model
-from model import BACKSPACE, CLEAR, DOUBLE, HOME, NO_KEY, PRINT, REOPEN, RIGHT
+from model import BACKSPACE, CLEAR, DOUBLE, HOME, LEFT, NO_KEY, PRINT, REOPEN, RIGHT
 
 PRINTER = os.environ["PRINTER"]
 ENTER, CTRL_C, CTRL_D = "\r", "\x03", "\x04"
@@ -128,6 +128,13 @@ class PanelTest(unittest.TestCase):
         self.assertEqual(self.type("k" + ENTER), panel("가", "", 1, "가", has_left_out=True))
         self.assertEqual(self.press(CLEAR), panel("", "", 1, "가"))
         self.assertEqual(self.press("\ufeffr"), panel("", "ㄱ", 1, "가"))
+        self.quit()
+
+    def test_it_says_that_a_price_was_cut_short_until_clear(self):
+        cut = "가" * 60 + " 120"
+        self.assertEqual(self.type(cut + "00" + ENTER), panel(cut, "", 1, cut, has_left_out=True))
+        self.assertEqual(self.press(LEFT), panel(cut[:-1], "", 1, cut, after="0", has_left_out=True))
+        self.assertEqual(self.press(CLEAR), panel("", "", 1, cut))
         self.quit()
 
     def test_tab_is_double_as_the_legend_says(self):

@@ -91,6 +91,9 @@ class PrinterTest(unittest.TestCase):
         self.assert_prints(f"{decomposed}\n{CLEAR}\ufeff김치\x1b[A\n".encode() + b"\xff\n",
                            ["김치", "김치"], warned=[1, 3])
 
+    def test_a_price_that_is_cut_short_is_warned_of(self):
+        self.assert_prints(("가" * 60 + " 12000\n").encode(), ["가" * 60 + " 120"], warned=[1])
+
     def test_no_other_character_in_unicode_is_a_key(self):
         keys = set(LETTERS + MARKS + string.ascii_letters + BACKSPACE + PRINT + CLEAR + REOPEN + "\b\x03\x04")
         keys.update(SPELLINGS, DOUBLE)
