@@ -113,6 +113,7 @@ class Printer:
         self.was_full = len(self.whole) > 64
         if self.was_full:
             self.text, self.keys, self.history = before
+            self.has_left_out = True
         return self.whole if key == PRINT and self.whole else None
 
     def obey(self, key):

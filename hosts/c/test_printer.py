@@ -109,6 +109,21 @@ class PrinterTest(unittest.TestCase):
         for number, (character, line) in enumerate(zip(pasted, lines), 1):
             self.assertEqual(line, character if character in LETTERS or character in SPELLINGS else warning(number))
 
+    def test_a_line_is_warned_of_exactly_when_its_label_differs_from_it(self):
+        # This knows nothing of why a label might differ, and doesn't use the model's printer.
+        draw = random.Random(1)
+        characters, weights = "김치닭쌀꽤 1,/½×\u1100", [40] * 9 + [1] * 3
+        for spell in [str, lambda each: SPELLINGS.get(each, each)]:
+            texts = ["1" + "".join(draw.choices(characters, weights, k=draw.randrange(70))) for _ in range(2_000)]
+            lines = iter(labels("".join(CLEAR + "".join(map(spell, text)) + PRINT for text in texts)))
+            for number, text in enumerate(texts, 1):
+                line = next(lines)
+                if line == warning(number):
+                    self.assertNotEqual(next(lines), text)
+                else:
+                    self.assertEqual(line, text)
+            self.assertEqual(list(lines), [])
+
     def test_drawn_bytes_follow_the_model(self):
         # Clear and Print are common, so that one warning seldom hides the lack of another.
         kinds = [
