@@ -35,7 +35,7 @@
 - A composer, unlike a label, has no Double, and never takes back finished text: 닭, ㅣ and Backspace leave 달ㄱ.
 - The sample firmware prints nothing if the display is empty.
 - The simulated keypad has the letters, whole syllables, digits, ASCII's punctuation and the space. Ctrl-R is Reopen. Tab is Double, also through a pipe or in pasted text, and the panel's legend says so. Input that has no key types nothing, doesn't count as a key, and has no line in the trace.
-- Input is *left out* if it's a character or a stray byte beyond ASCII that has no key. Byte order marks (U+FEFF, wherever it comes), ASCII's control characters and escape sequences don't count. A character that's cut short counts once the next byte shows that it was.
+- Input is *left out* if it's a key that's refused as full, or a character or a stray byte beyond ASCII that has no key. Byte order marks (U+FEFF, wherever it comes), ASCII's control characters and escape sequences don't count. A character that's cut short counts once the next byte shows that it was.
 - From then until Clear, the panel shows `Some input was left out.` Without the panel, every Print until Clear writes `printer: some input was left out of Print N` to standard error, before its label, and even if the display is empty. N counts every Print from 1. The label and the exit status stay the same, even if the warning can't be written.
 - The trace shows the cursor as `|`, only when text follows it, and writes a line `full` before the display line when a key doesn't fit. The panel says so until the next key, and shows the cursor in its true place on an 80 by 24 terminal, where a long label takes two rows.
 - The simulated printer writes each label at once, and stops with a message if it can't. On a terminal it takes each key as it's pressed, with or without the panel, and echoes keys only if its output goes elsewhere.

@@ -26,7 +26,7 @@ echo 'ㄷㅏㄹㄱㅣ' | out/printer --trace   # shows the display after each ke
 
 Run `out/printer` by itself to type on it, with your keyboard set to English. It draws the two-set layout. Tab is Double, so ㄱ and Tab make ㄲ. Left, Right, Home, End, Delete and Backspace edit the label, and Ctrl-R reopens the syllable before the cursor. Enter prints, Ctrl-U clears and Ctrl-D quits. You can paste a name too.
 
-The simulated keypad has no keys for characters such as ½ and ×, or for decomposed syllables. If it drops any, the panel shows `Some input was left out.` until Clear. Without the panel, each Print until Clear writes `printer: some input was left out of Print N` to standard error, where N counts every Print from 1. The label is still printed, and the exit status is still 0.
+The simulated keypad has no keys for characters such as ½ and ×, or for decomposed syllables. If it drops any, or a key doesn't fit on the label, the panel shows `Some input was left out.` until Clear. Without the panel, each Print until Clear writes `printer: some input was left out of Print N` to standard error, where N counts every Print from 1. The label is still printed, and the exit status is still 0.
 
 ## Keep a label from C
 ```c
@@ -104,7 +104,6 @@ Here the firmware keeps the finished text, and shows the unfinished syllable aft
 | `building` | Returns the unfinished syllable, for redrawing the display. |
 
 ## Limits
-- A plain pipe doesn't say when a name was too long. `out/printer < names.txt` prints what fitted of it, and only the trace and the panel say that the label is full.
 - The letters of a 65th syllable can change the 64th, since a letter that joins the unfinished block still fits. If the 64th is 치, typing 전 makes it 칮 before ㅓ and ㄴ are refused. One Backspace takes back each letter that joined.
 - On a full label, a Double after a refused letter works on the last letter that was accepted. If the unfinished block is 국, ㄷ is refused and Double then makes it 굮. Backspace and ㄱ put it back.
 

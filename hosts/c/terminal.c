@@ -123,6 +123,7 @@ static void trace_display(const Display *display) {
 
 void display_show(const Display *display) {
   last_display = *display;
+  if (display->was_full) has_left_out = true;
   if (mode == PANEL) draw_panel(display);
   if (mode == TRACE) trace_display(display);
   flush_output();
@@ -144,7 +145,7 @@ void print_head_print(const uint32_t *text, size_t size) {
 }
 
 // The panel says so at once. The firmware gets no key, so the trace has no line for it.
-static void leave_out(void) {
+static void report_dropped_input(void) {
   if (has_left_out) return;
   has_left_out = true;
   if (mode == PANEL) draw_panel(&last_display);
@@ -162,7 +163,7 @@ static void pass_keys(Firmware *firmware) {
   size_t print_count = 0;  // Unlike label_count, this counts a Print of an empty display.
   for (uint32_t key; keypad_read(&key);) {
     if (key == NO_KEY) {
-      leave_out();
+      report_dropped_input();
       continue;
     }
     if (key == KEY_CLEAR) has_left_out = false;

@@ -119,8 +119,8 @@ class PanelTest(unittest.TestCase):
     def test_it_says_that_the_label_is_full_until_the_next_key(self):
         zeros = "0" * 63
         self.assertEqual(self.type(zeros + "rks"), panel(zeros, "간"))
-        self.assertEqual(self.press("k"), panel(zeros, "간", was_full=True))
-        self.assertEqual(self.press("w"), panel(zeros, "갅"))
+        self.assertEqual(self.press("k"), panel(zeros, "간", was_full=True, has_left_out=True))
+        self.assertEqual(self.press("w"), panel(zeros, "갅", has_left_out=True))
         self.quit()
 
     def test_it_says_at_once_that_a_character_was_dropped_and_until_clear(self):
@@ -142,7 +142,7 @@ class PanelTest(unittest.TestCase):
         self.assertLess(max(map(width, self.legend.splitlines())), 80)
         self.assertEqual(self.type("clw" + DOUBLE), panel("치", "ㅉ"))
         zeros = "0" * 63
-        self.assertEqual(self.type(CLEAR + zeros + "clw" + DOUBLE), panel(zeros, "칮", was_full=True))
+        self.assertEqual(self.type(CLEAR + zeros + "clw" + DOUBLE), panel(zeros, "칮", was_full=True, has_left_out=True))
         self.quit()
 
     def test_the_cursor_is_in_its_true_place_however_long_the_label_is(self):

@@ -51,9 +51,9 @@ class PrinterTest(unittest.TestCase):
         zeros = "0" * 63
         self.assertEqual(run(zeros + "ㄱㅏㄴㅏ ㅈ\n", "--trace")[66:], [
             f"display: {zeros}[간]", "full", f"display: {zeros}[간]", "full", f"display: {zeros}[간]",
-            f"display: {zeros}[갅]", f"label: {zeros}갅", f"display: {zeros}갅",
+            f"display: {zeros}[갅]", warning(1), f"label: {zeros}갅", f"display: {zeros}갅",
         ])
-        self.assertEqual(run(zeros + "ㄱㅏㄴㅏ ㅈ\n"), [f"label: {zeros}갅"])
+        self.assertEqual(run(zeros + "ㄱㅏㄴㅏ ㅈ\n"), [warning(1), f"label: {zeros}갅"])
 
     def test_only_the_second_of_a_pair_moves(self):
         self.assertEqual(labels("ㄷㅏㄹㄱㅣ\n"), ["달기"])
@@ -225,8 +225,12 @@ class PrinterTest(unittest.TestCase):
         keys = list("rsefaqtRTEdwgkohjnplm 1") + [BACKSPACE] * 4 + [PRINT] * 4 + [CLEAR, DOUBLE] + list(EDITS)
         pressed = random.Random(1).choices(keys, k=50_000)
         lines = iter(run(sent(pressed), "--trace"))
-        display = next(lines)
+        display, has_left_out, print_count = next(lines), False, 0
         for key in pressed:
+            has_left_out &= key != CLEAR
+            print_count += key == PRINT
+            if key == PRINT and has_left_out:
+                self.assertEqual(next(lines), warning(print_count))
             shown = display.removeprefix("display: ").replace("[", "").replace("]", "")
             with_cursor, shown = shown, shown.replace("|", "")
             if key == PRINT and shown:
@@ -234,7 +238,7 @@ class PrinterTest(unittest.TestCase):
             display = next(lines)
             if display == "full":
                 self.assertEqual(len(shown), 64)
-                display = next(lines)
+                display, has_left_out = next(lines), True
             self.assertTrue(display.startswith("display: "))
             if key == PRINT:
                 self.assertEqual(display, "display: " + with_cursor)
