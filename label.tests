@@ -263,6 +263,35 @@ test "a full label refuses double only if the partner needs a place of its own" 
   expect label == before
 }
 
+test "the keys of a syllable that didn't fit leave the one before it alone" {
+  var label = label_of(zeros(63) + "ㄱㅜㄱ")
+  for key in "ㄷ²ㅓㄱ".chars { expect label.pass(key) fails :full }
+  expect label.shown() == zeros(63) + "[국]"
+  expect label.after("⎙") == zeros(63) + "국"
+
+  expect label.after("⌧" + zeros(63) + "ㄱㅗ") == zeros(63) + "[고]"
+  for key in "ㅃㅏ".chars { expect label.pass(key) fails :full }
+  expect label.after("⎙") == zeros(63) + "고"
+}
+
+test "backspace ends the refusing" {
+  var label = label_of(zeros(63) + "ㄱㅜㄱ")
+  expect label.pass('ㄷ') fails :full
+  expect label.after("⌫") == zeros(63) + "[구]"
+  expect label.after("ㄱ²") == zeros(63) + "[굮]"
+  expect label.after("⌧" + zeros(63) + "ㅂㅗㄱ²") == zeros(63) + "[볶]"
+}
+
+test "a bad key doesn't end the refusing, and a reopen that does nothing else does" {
+  var label = label_of(zeros(63) + "ㄱㅜㅔ")
+  expect label.double() fails :full
+  expect label.shown() == zeros(63) + "[궤]"
+  expect label.press(0x7) fails :bad_key
+  expect label.pass('ㄱ') fails :full
+  expect label.after("↺") == zeros(63) + "[궤]"
+  expect label.after("ㄱ") == zeros(63) + "[궥]"
+}
+
 // Returns these letters as they're pressed on a keypad that has no Shift.
 fn without_shift(letters: [Char]) -> Text {
   var keys = letters.map(letter => "{letter}").join("")

@@ -196,6 +196,11 @@ class PrinterTest(unittest.TestCase):
             f"display: {zeros}[칙]", f"display: {zeros}[칚]",
         ])
 
+    def test_a_syllable_that_does_not_fit_leaves_the_one_before_it_alone(self):
+        zeros = "0" * 63
+        self.assertEqual(labels(f"{zeros}ㄱㅜㄱㄷ{DOUBLE}ㅓㄱ\n{CLEAR}{zeros}ㄱㅗㅃㅏ\n"),
+                         [warning(1), zeros + "국", warning(2), zeros + "고"])
+
     def test_every_syllable_can_be_typed_with_the_plain_letters_and_double(self):
         without_shift = str.maketrans({partner: plain + DOUBLE for plain, partner in PARTNERS.items()})
         # These end in each kind of block, and the last leaves just one place.
