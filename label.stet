@@ -31,11 +31,16 @@ pub spec fn Label.before_run(self) -> [Char] { @text()[..@run_start] }
 pub spec fn Label.run(self) -> [Char] { @text()[@run_start..@cursor()] }
 pub spec fn Label.after_cursor(self) -> [Char] { @text()[@cursor()..] }
 
+// Says whether two labels have the same text, cursor and run.
+pub spec fn Label.has_parts_of(self, other: Label) -> Bool {
+  @before_run() == other.before_run()
+    and @run() == other.run()
+    and @after_cursor() == other.after_cursor()
+}
+
 // So the claims leave none of a label's state out.
 pub proof fn parts_decide_the_label(a: Label, b: Label) {
-  require a.before_run() == b.before_run()
-    and a.run() == b.run()
-    and a.after_cursor() == b.after_cursor()
+  require a.has_parts_of(b)
   claim a == b
 }
 

@@ -315,8 +315,18 @@ test "every syllable can be typed with the plain letters and double" {
   expect plain_keys.size == 26
 }
 
-// Returns false if the key doesn't fit.
+// Returns false if the key is refused as full.
 fn pass_to_model(edit editor: Editor, key: Char) -> Bool {
+  if editor.was_full and not editing_keys.has(key) { return false }
+  fits = try_on_model(edit editor, key)
+  editor.was_full = not fits
+  fits
+}
+
+const editing_keys = "⌫⌦←→⇤⇥↺⎙⌧".char_list()
+
+// Returns false if the key doesn't fit.
+fn try_on_model(edit editor: Editor, key: Char) -> Bool {
   match key {
     '⌫' => editor.backspace()
     '⌦' => editor.delete()
@@ -361,6 +371,18 @@ test "any keys do what the model does, however full the label is" (
   var label = Label.new(), editor = Editor {}
   for key in zeros(64 - room).chars { pass_to_both(edit label, edit editor, key) }
   for index in indexes { pass_to_both(edit label, edit editor, drawn_keys[index]) }
+}
+
+test "any three keys do what the model does, after one that didn't fit" {
+  var label = label_of(zeros(63)), editor = Editor { before: zeros(63).char_list() }
+  start = each("ㄱㅗㅃ", "⇤ㄱㅜㅔ²", "ㄱㅜㄱ1", "⇤국ㄱ", "국⇤1")
+  for key in start.chars { pass_to_both(edit label, edit editor, key) }
+  expect editor.was_full
+
+  keys = editing_keys + "ㄱㅏ²1".char_list()
+  for _ in 0..3 {
+    pass_to_both(edit label, edit editor, keys[each(0..keys.size)])
+  }
 }
 
 test "the longest run can be taken back to its start" {

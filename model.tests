@@ -87,7 +87,13 @@ pub fn Typist.shown(self) -> Text {
 }
 
 // A whole label. It keeps the run's keys, and lays them out again whenever it's looked at.
-pub data Editor { before: List<Char> = [], run: List<Char> = [], after: List<Char> = [] }
+pub data Editor {
+  before: List<Char> = [],
+  run: List<Char> = [],
+  after: List<Char> = [],
+  // The last key was refused as full.
+  was_full: Bool = false,
+}
 
 // Returns false if the character doesn't fit.
 pub fn Editor.press(edit self, key: Char) -> Bool {

@@ -3,7 +3,7 @@
 
 import ./block { partner_joins_only_where_plain_does }
 import ./hangul { Composer, Label }
-import ./label { parts_decide_the_label }
+import ./label { LabelRefusal, parts_decide_the_label }
 import ./spelling {
   is_consonant_key, is_syllable, is_vowel_key, keys_decide_the_character, keys_of, keys_of_all,
 }
@@ -89,6 +89,39 @@ pub fn double_stands_in_for_shift(label: Label, plain: u32, partner: u32) -> Boo
   prove a == b
   proof parts_decide_the_label(doubled, shifted)
   doubled == shifted
+}
+
+// A key that types, and doesn't edit, print or clear.
+pub type Typing = press(u32) | double
+
+// Once a key doesn't fit, no amount of typing changes the label's text, cursor or run. This returns
+// whether the first key was refused as full.
+pub fn typing_stops_once_a_key_does_not_fit(
+  edit label: Label,
+  first: Typing,
+  later: [Typing],
+) -> Bool {
+  claim if result { label.has_parts_of(old label) }
+
+  if refusal_of(edit label, first) is not some(:full) { return false }
+
+  spec refused = label
+  for key in later {
+    invariant label == refused
+
+    _ = refusal_of(edit label, key)
+  }
+
+  true
+}
+
+fn refusal_of(edit label: Label, typing: Typing) -> LabelRefusal? {
+  match typing {
+    :press(key) => label.press(key) catch refusal { return refusal }
+    :double => label.double() catch refusal { return refusal }
+  }
+
+  none
 }
 
 // A wrong letter that joined the block is undone by one Backspace.

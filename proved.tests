@@ -28,3 +28,11 @@ test "a plain letter and double do what the partner's own key does" {
   for key in codes("ㅊㅣ") { label.press(key) }
   expect double_stands_in_for_shift(label, u32(Int('ㅈ')), u32(Int('ㅉ')))
 }
+
+test "typing changes nothing once a key hasn't fitted" {
+  var label = Label.new()
+  for key in codes("0".repeat(63) + "ㄱㅗ") { label.press(key) }
+  later: List<Typing> = [:press(u32(Int('ㅏ'))), :press(0x7), :press(u32(Int('ㄱ'))), :double]
+  expect typing_stops_once_a_key_does_not_fit(edit label, :press(u32(Int('ㅃ'))), later)
+  expect label.text().last() == '고' and label.unfinished() == 63
+}

@@ -108,6 +108,8 @@ class Printer:
             return None
         self.has_left_out &= key != CLEAR
         self.print_count += key == PRINT
+        if self.was_full and key not in BACKSPACE + EDITS + PRINT + CLEAR:
+            return None
         before = self.text, self.keys, self.history
         self.obey(key)
         self.was_full = len(self.whole) > 64
