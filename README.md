@@ -12,7 +12,7 @@ Korean typing for a label printer's C firmware. A *label* keeps up to 64 charact
 
 Double is for a keypad that has no Shift, and only a label has it. With it, the 26 plain letters type every syllable.
 
-A label is 280 bytes and a composer is four. The library's code is about 19 KB, and it needs no heap or C library. It builds only for 64-bit processors. NOTES.md describes the two-set keypad, each key's rules, and what happens to lone letters.
+A label is 288 bytes and a composer is four. The library's code is about 19 KB, and it needs no heap or C library. It builds only for 64-bit processors. NOTES.md describes the two-set keypad, each key's rules, and what happens to lone letters.
 
 ## Try it
 This builds the library, and a printer that's simulated in a UTF-8 terminal:
@@ -71,6 +71,8 @@ Compile it as above, in place of `hosts/c/*.c`. hosts/c/firmware.c is a whole ca
 | `cursor` | Returns the number of characters before the cursor. |
 | `unfinished` | Returns the index of the unfinished character, if there is one. |
 
+Once a label has refused a key as `full`, it's *refusing*: `press` and `double` refuse everything as `full` too, so that the rest of a syllable that didn't fit can't change the one before it. Each of the calls from `backspace` to `clear` in the table ends that, even if it does nothing else. A bad key is still refused as `bad_key`, and neither starts nor ends it.
+
 ## Compose a syllable from C
 ```c
 #include <stdio.h>
@@ -104,8 +106,7 @@ Here the firmware keeps the finished text, and shows the unfinished syllable aft
 | `building` | Returns the unfinished syllable, for redrawing the display. |
 
 ## Limits
-- The letters of a 65th syllable can change the 64th, since a letter that joins the unfinished block still fits. If the 64th is 치, typing 전 makes it 칮 before ㅓ and ㄴ are refused. One Backspace takes back each letter that joined.
-- On a full label, a Double after a refused letter works on the last letter that was accepted. If the unfinished block is 국, ㄷ is refused and Double then makes it 굮. Backspace and ㄱ put it back.
+- The first letter of a 65th syllable can change the 64th, since a letter that joins the unfinished block still fits until a key is refused. If the 64th is 치, typing 전 makes it 칮 before ㅓ and ㄴ are refused. One Backspace takes it back.
 
 ## What's proved
 These hold for every key, whatever was typed before. A *block* is one syllable, or a letter that stands alone. The *run* is the letters that were just typed in a row, and its last block is the unfinished one.
@@ -114,15 +115,17 @@ Of a label:
 
 - A letter is added once to the end of the run, and changes nothing outside it. It joins the unfinished block if the two make one block, and otherwise begins a new one. A vowel after a final consonant takes just the last consonant with it, so 닭 and ㅣ make 달기.
 - Any other character that's accepted goes in as it is, and ends the run.
-- `press` refuses only a bad key or one that would make 65 characters. It always refuses those, and says which it was.
+- `press` refuses only a bad key, one that would make 65 characters, or any key while the label is refusing. It always refuses those, and says `bad_key` for the first kind and `full` for the others.
+- Once a key or a `double` is refused as full, no number of keys and Doubles after it changes the text, the cursor or the run.
+- Only a refusal as full starts the refusing, and only a label with 64 characters can be refusing. `backspace`, `reopen`, `delete`, the cursor keys, `finish` and `clear` always end it.
 - `double` swaps just the run's last letter for its partner, such as ㄱ for ㄲ, and changes nothing outside the run. With no run, or a last letter that has no partner, it changes nothing.
-- The partner stays in its block if it fits there, as in 볶. Otherwise it stands alone after it, as in 치ㅉ, and `double` is refused only if that would make 65 characters.
+- The partner stays in its block if it fits there, as in 볶. Otherwise it stands alone after it, as in 치ㅉ, and `double` is refused only if that would make 65 characters, or the label is refusing.
 - Wherever ㄲ ㄸ ㅃ ㅆ ㅉ ㅒ or ㅖ would be accepted, its plain letter and then `double` are too, and leave the label in exactly the same state. If there's no room for the partner, those two keys can still change the unfinished block (see Limits).
 - If a letter is accepted, `backspace` then leaves the label in exactly the state that it had before the letter.
 - `backspace` takes just the run's last letter, or with no run, the whole character before the cursor.
-- `reopen` makes a run of just the character before the cursor, if the keypad can type it and nothing is unfinished. Otherwise it changes nothing.
+- `reopen` makes a run of just the character before the cursor, if the keypad can type it and nothing is unfinished. Otherwise it leaves the text, the cursor and the run as they were.
 - `finish` ends the run, and leaves the text and the cursor as they were. The cursor keys, `delete` and `clear` do just what the label's table above says.
-- `press`, `double`, `backspace` and `reopen` never change the text after the cursor, and a key that's refused changes nothing.
+- `press`, `double`, `backspace` and `reopen` never change the text after the cursor. A bad key changes nothing, and one that's refused as full leaves the text, the cursor and the run as they were.
 - No call panics or runs forever.
 
 Of a composer:

@@ -70,9 +70,13 @@ test "a bad key is refused, and the syllable goes on" {
 test "a full label takes only a letter that joins its block" {
   var label = label_of(zeros(63) + "ㄱㅏㄴ")
   expect label.shown() == zeros(63) + "[간]"
-  for key in "ㅏ ㄱ가".chars { expect label.pass(key) fails :full }
+  expect label.pass(each('ㅏ', ' ', 'ㄱ', '가')) fails :full
   expect label.press(0x7) fails :bad_key
   expect label.shown() == zeros(63) + "[간]"
+
+  // Reopen ends the refusing, and a bad key doesn't start it again.
+  label.reopen()
+  expect label.press(0x7) fails :bad_key
   expect label.after("ㅈ") == zeros(63) + "[갅]"
   expect label.after("⎙") == zeros(63) + "갅"
   expect label.pass('ㅏ') fails :full
@@ -155,7 +159,7 @@ test "a cursor key that goes nowhere still ends the run" {
 test "the text after the cursor counts toward the 64" {
   var label = label_of(zeros(63) + "⇤ㄱㅏㄴ")
   expect label.pass('ㅏ') fails :full
-  expect label.after("ㅈ") == "[갅]|" + zeros(63)
+  expect label.after("↺ㅈ") == "[갅]|" + zeros(63)
   expect label.after("⌦ㅏ") == "갅[ㅏ]|" + zeros(62)
 }
 
@@ -260,7 +264,7 @@ test "a full label refuses double only if the partner needs a place of its own" 
   var label = label_of(zeros(63) + each("", "⇤") + each("ㅊㅣㅈ", "ㄷㅡㄹㄱ", "ㄱㅜㅔ", "ㅗㅐ"))
   before = copy label
   expect label.double() fails :full
-  expect label == before
+  expect label == Label { ..before, has_refused: true }
 }
 
 test "the keys of a syllable that didn't fit leave the one before it alone" {
@@ -350,7 +354,7 @@ fn pass_to_both(edit label: Label, edit editor: Editor, key: Char) {
     label.pass(key)
   } else {
     expect label.pass(key) fails :full
-    expect label == before
+    expect label == Label { ..before, has_refused: true }
   }
 
   expect label.shown() == editor.shown()

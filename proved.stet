@@ -11,13 +11,14 @@ import ./spelling {
 // Otherwise a law could hold by panicking.
 must not panic
 
-// A letter and a Backspace leave all of a label's state as it was, so no later key can tell.
-pub fn letter_leaves_no_trace(edit label: Label, key: u32) {
+// A letter and a Backspace leave all of a label's state as it was, so no later key can tell. This
+// returns whether the letter was accepted.
+pub fn letter_leaves_no_trace(edit label: Label, key: u32) -> Bool {
   proved require spelling.is_letter_key(key)
-  claim label == old label
+  claim if result { label == old label } else { label.has_parts_of(old label) }
 
   spec run = label.run()
-  label.press(key) catch _ { return }
+  label.press(key) catch _ { return false }
 
   // Backspace will remove a block only if the letter added one.
   spec typed = label.run()
@@ -38,6 +39,7 @@ pub fn letter_leaves_no_trace(edit label: Label, key: u32) {
   proof keys_decide_the_character(label.run().last(), run.last())
   prove label.run() == run
   proof parts_decide_the_label(label, old label)
+  true
 }
 
 // A keypad loses nothing by having no Shift. Wherever a partner's own key fits, its plain letter

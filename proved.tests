@@ -19,7 +19,7 @@ test "one backspace undoes a letter that joined the block" {
 test "a letter and a backspace leave a label as it was" {
   var label = Label.new()
   for key in codes("ㄱㅣㅁ") { label.press(key) }
-  letter_leaves_no_trace(edit label, u32(Int('ㅏ')))
+  expect letter_leaves_no_trace(edit label, u32(Int('ㅏ')))
   expect label.text() == ['김'] and label.unfinished() == 0
 }
 

@@ -3,7 +3,7 @@
 #include "hangul.h"
 
 _Static_assert(sizeof(hangul_Composer) == 4, "README.md says that a composer is four bytes");
-_Static_assert(sizeof(hangul_Label) == 280, "README.md says that a label is 280 bytes");
+_Static_assert(sizeof(hangul_Label) == 288, "README.md says that a label is 288 bytes");
 
 #define CHECK(condition) if (!(condition)) return __LINE__
 
@@ -106,6 +106,13 @@ static int first_label_failure(void) {
   CHECK(refuses_as(&label, 0x7, hangul_LabelRefusal_bad_key));
   hangul_Label_clear(&label);
   CHECK(shows(&label, U"", 0, NONE));
+
+  for (int i = 1; i < hangul_label_capacity; i++) CHECK(accepts(&label, U'0'));
+  CHECK(accepts(&label, U'ㄱ') && refuses_as(&label, U'ㄷ', hangul_LabelRefusal_full));
+  CHECK(refuses_as(&label, U'ㅏ', hangul_LabelRefusal_full));
+  hangul_Label_reopen(&label);
+  CHECK(accepts(&label, U'ㅏ'));
+  hangul_Label_clear(&label);
 
   CHECK(accepts(&label, U'치') && accepts(&label, U'ㅈ'));
   CHECK(hangul_Label_double(&label).kind == hangul_NothingOrLabelRefusal_ok && shows(&label, U"치ㅉ", 2, 1));

@@ -120,6 +120,8 @@ class PanelTest(unittest.TestCase):
         zeros = "0" * 63
         self.assertEqual(self.type(zeros + "rks"), panel(zeros, "간"))
         self.assertEqual(self.press("k"), panel(zeros, "간", was_full=True, has_left_out=True))
+        self.assertEqual(self.press(NO_KEY + "w"), panel(zeros, "간", was_full=True, has_left_out=True))
+        self.assertEqual(self.press(REOPEN), panel(zeros, "간", has_left_out=True))
         self.assertEqual(self.press("w"), panel(zeros, "갅", has_left_out=True))
         self.quit()
 

@@ -49,11 +49,12 @@ class PrinterTest(unittest.TestCase):
 
     def test_the_trace_says_when_a_key_does_not_fit(self):
         zeros = "0" * 63
-        self.assertEqual(run(zeros + "ㄱㅏㄴㅏ ㅈ\n", "--trace")[66:], [
-            f"display: {zeros}[간]", "full", f"display: {zeros}[간]", "full", f"display: {zeros}[간]",
+        keys = zeros + "ㄱㅏㄴㅏ ㅈ" + REOPEN + "ㅈ\n"
+        self.assertEqual(run(keys, "--trace")[66:], [
+            f"display: {zeros}[간]", *["full", f"display: {zeros}[간]"] * 3, f"display: {zeros}[간]",
             f"display: {zeros}[갅]", warning(1), f"label: {zeros}갅", f"display: {zeros}갅",
         ])
-        self.assertEqual(run(zeros + "ㄱㅏㄴㅏ ㅈ\n"), [warning(1), f"label: {zeros}갅"])
+        self.assertEqual(run(keys), [warning(1), f"label: {zeros}갅"])
 
     def test_only_the_second_of_a_pair_moves(self):
         self.assertEqual(labels("ㄷㅏㄹㄱㅣ\n"), ["달기"])
