@@ -71,6 +71,14 @@ class PrinterTest(unittest.TestCase):
     def test_the_text_stays_until_it_is_cleared(self):
         self.assertEqual(labels("rlacl\n\nwjs\nr" + CLEAR + "\nan\n"), ["김치", "김치", "김치전", "무"])
 
+    def test_cr_lf_and_cr_are_each_one_print(self):
+        for ending, count in [("\r", 1), ("\r\n", 1), ("\r\r", 2), ("\n\r", 2)]:
+            self.assertEqual(labels("김치" + ending), ["김치"] * count, repr(ending))
+        self.assertEqual(labels(f"김치\r\n{CLEAR}깍두기\r\n"), ["김치", "깍두기"])
+
+    def test_the_number_pad_works_in_application_mode(self):
+        self.assert_prints(b"1\x1bOn\x1bOu\x1bOM", ["1.5"], warned=[])
+
     def test_ctrl_h_is_backspace_too(self):
         self.assertEqual(labels("ekfr\b\n"), ["달"])
 

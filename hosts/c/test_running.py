@@ -157,6 +157,26 @@ class KeypadTest(RunningTest):
         self.read_through(printer.stdout, "label: ")
         return self.read_line(printer.stdout)
 
+    def start_tracing(self, translations):
+        """Starts a printer on a terminal that has just these of ICRNL, INLCR and IGNCR set."""
+        typist, terminal = self.open_terminal()
+        settings = termios.tcgetattr(terminal)
+        settings[0] = settings[0] & ~(termios.ICRNL | termios.INLCR | termios.IGNCR) | translations
+        termios.tcsetattr(terminal, termios.TCSANOW, settings)
+        printer = self.start([PRINTER, "--trace"], stdin=terminal, stdout=subprocess.PIPE)
+        self.read_line(printer.stdout)
+        return typist, printer
+
+    def test_cr_lf_and_cr_are_each_one_print_with_or_without_icrnl(self):
+        cases = [("\r", ["김치"]), ("\r\n", ["김치"]), ("\r\r", ["김치"] * 2), ("\n\r", ["김치"] * 2),
+                 (f"\r\n{CLEAR}깍두기\r\n", ["김치", "깍두기"])]
+        for translations, (rest, wanted) in itertools.product([termios.ICRNL, 0], cases):
+            with self.subTest(translations=translations, rest=rest):
+                typist, printer = self.start_tracing(translations)
+                typist.write(("김치" + rest + CTRL_D).encode())
+                lines = printer.communicate(timeout=30)[0].decode().splitlines()
+                self.assertEqual([line[7:] for line in lines if line.startswith("label: ")], wanted)
+
     def test_clear_works_when_the_labels_go_to_a_pipe(self):
         typist, terminal = self.open_terminal()
         printer = self.start([PRINTER], stdin=terminal, stdout=subprocess.PIPE)
