@@ -19,6 +19,7 @@ SEQUENCES = {
     END: ["\x1b[F", "\x1bOF", "\x1b[4~", "\x1b[8~"],
     DELETE: ["\x1b[3~"],
 }
+NUMBER_PAD = {"\x1bO" + last: key for last, key in zip("jklmnopqrstuvwxyM", "*+,-./0123456789" + PRINT)}
 EDITS = LEFT + RIGHT + HOME + END + DELETE + REOPEN
 
 # This stands for any character or stray byte that's left out because the keypad has no key for it.
@@ -61,8 +62,9 @@ def sent(keys):
 def keys_in(data):
     """Returns the keys that these bytes stand for, if they come without a pause."""
     keys = {key: key for key in [*LETTERS, *MARKS, *SPELLINGS, BACKSPACE, PRINT, CLEAR, REOPEN, DOUBLE]}
-    keys |= LAYOUT | {"\b": BACKSPACE} | {form: key for key, forms in SEQUENCES.items() for form in forms}
-    pieces = re.findall(r"\x1b[\[O]\[?[ -#%-?]*[$@-~]?|.", data.decode(errors="replace"), re.DOTALL)
+    keys |= LAYOUT | NUMBER_PAD | {"\b": BACKSPACE, "\r": PRINT, "\r\n": PRINT}
+    keys |= {form: key for key, forms in SEQUENCES.items() for form in forms}
+    pieces = re.findall(r"\x1b[\[O]\[?[ -#%-?]*[$@-~]?|\r\n|.", data.decode(errors="replace"), re.DOTALL)
     return "".join(keys.get(piece, "" if piece.isascii() or piece == "\ufeff" else NO_KEY) for piece in pieces)
 
 

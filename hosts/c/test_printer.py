@@ -104,7 +104,7 @@ class PrinterTest(unittest.TestCase):
         self.assert_prints(("가" * 60 + " 12000\n").encode(), ["가" * 60 + " 120"], warned=[1])
 
     def test_no_other_character_in_unicode_is_a_key(self):
-        keys = set(LETTERS + MARKS + string.ascii_letters + BACKSPACE + PRINT + CLEAR + REOPEN + "\b\x03\x04")
+        keys = set(LETTERS + MARKS + string.ascii_letters + BACKSPACE + PRINT + CLEAR + REOPEN + "\r\b\x03\x04")
         keys.update(SPELLINGS, DOUBLE)
         codes = itertools.chain(range(0xD800), range(0xE000, 0x110000))
         others = "".join(chr(code) for code in codes if chr(code) not in keys)
@@ -142,11 +142,12 @@ class PrinterTest(unittest.TestCase):
             [b"\xc0\x8a", b"\xe0\x80\xb1", b"\xed\xa0\x80", b"\xf0\x8f\xbb\xbf", "\ufeff".encode()],
             [b"\x1b", b"\x1b[", b"\x1bO", b"\x1b[A", b"\x1b[1;5"],
             [form.encode() for forms in model.SEQUENCES.values() for form in forms],
-            [PRINT.encode()],
+            [form.encode() for form in model.NUMBER_PAD],
+            [b"\r", b"\n", b"\r\n"],
             [CLEAR.encode()],
         ]
         draw = random.Random(1)
-        data = b"".join(draw.choice(kind) for kind in draw.choices(kinds, [8, 1, 2, 1, 3, 2, 6, 4], k=100_000))
+        data = b"".join(draw.choice(kind) for kind in draw.choices(kinds, [8, 1, 2, 1, 3, 2, 2, 6, 4], k=100_000))
         self.assert_follows_the_model(model.keys_in(data), data)
 
     def test_the_printer_still_works_after_any_bytes(self):
@@ -175,7 +176,7 @@ class PrinterTest(unittest.TestCase):
         middles = ["", "[", "[3", "1;5", "3;2", "1" * 300 + "3", *map(str, range(40))]
         others = {f"\x1b{start}{middle}{chr(last)}" for start in "[O" for middle in middles
                   for last in [ord("$"), *range(ord("@"), ord("~") + 1)] if middle or chr(last) != "["}
-        others -= set(itertools.chain(*model.SEQUENCES.values()))
+        others -= set(itertools.chain(model.NUMBER_PAD, *model.SEQUENCES.values()))
         self.assertEqual(run("r" + "".join(sorted(others)) + "k", "--trace"),
                          ["display: ", "display: [ㄱ]", "display: [가]"])
 

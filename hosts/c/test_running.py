@@ -55,6 +55,13 @@ class OutputTest(RunningTest):
             printer.stdin.write((keys + PRINT).encode())
             self.assertEqual(self.read_line(printer.stdout), "label: " + label)
 
+    def test_cr_prints_at_once_and_its_lf_can_come_much_later(self):
+        printer = self.start([PRINTER], stdin=subprocess.PIPE, stdout=subprocess.PIPE)
+        printer.stdin.write("김치\r".encode())
+        self.assertEqual(self.read_line(printer.stdout), "label: 김치")
+        time.sleep(0.3)
+        self.assertEqual(printer.communicate(b"\n", timeout=30)[0], b"")
+
     def test_a_trace_comes_out_at_each_key(self):
         printer = self.start([PRINTER, "--trace"], stdin=subprocess.PIPE, stdout=subprocess.PIPE)
         for key, shown in [("", ""), ("r", "[ㄱ]"), ("k", "[가]")]:
@@ -177,6 +184,16 @@ class KeypadTest(RunningTest):
                 lines = printer.communicate(timeout=30)[0].decode().splitlines()
                 self.assertEqual([line[7:] for line in lines if line.startswith("label: ")], wanted)
 
+    def test_line_endings_follow_the_model_however_the_terminal_translates_them(self):
+        data = "".join(CLEAR + "1" + "".join(each) for each in itertools.product("\r\n1\0", repeat=4)).encode()
+        modeled = model.Printer()
+        wanted = [line for key in model.keys_in(data) for line in modeled.lines_after(key)]
+        for flags in itertools.product([0, termios.ICRNL], [0, termios.INLCR], [0, termios.IGNCR]):
+            with self.subTest(flags=flags):
+                typist, printer = self.start_tracing(sum(flags))
+                typist.write(data + CTRL_D.encode())
+                self.assertEqual(printer.communicate(timeout=30)[0], "".join(line + "\n" for line in wanted).encode())
+
     def test_clear_works_when_the_labels_go_to_a_pipe(self):
         typist, terminal = self.open_terminal()
         printer = self.start([PRINTER], stdin=terminal, stdout=subprocess.PIPE)
@@ -216,6 +233,8 @@ class KeypadTest(RunningTest):
         self.read_line(printer.stdout)
         typist.write(b"rk")
         self.assertEqual(self.read_through(typist, "k"), "rk")
+        typist.write((ENTER + "1").encode())
+        self.assertEqual(self.read_through(typist, "1"), "\r\n1")
 
     def test_the_terminal_is_restored_when_the_pipe_closes(self):
         typist, terminal = self.open_terminal()
