@@ -107,6 +107,7 @@ Here the firmware keeps the finished text, and shows the unfinished syllable aft
 
 ## Limits
 - The first letter of a 65th syllable can change the 64th, since a letter that joins the unfinished block still fits until a key is refused. If the 64th is 치, typing 전 makes it 칮 before ㅓ and ㄴ are refused. One Backspace takes it back.
+- The simulated printer takes CR, LF and CR LF as one Print each. But some terminals paste CR LF as CR CR, which can't be told from two Enters, and so prints two labels. So does a CR LF that reaches a terminal before the printer has started, if the terminal has already made it into LF LF.
 
 ## What's proved
 These hold for every key, whatever was typed before. A *block* is one syllable, or a letter that stands alone. The *run* is the letters that were just typed in a row, and its last block is the unfinished one.

@@ -3,6 +3,7 @@
 #include <poll.h>
 #include <stdio.h>
 #include <string.h>
+#include <termios.h>
 #include <unistd.h>
 #include <wchar.h>
 #include "firmware.h"
@@ -27,13 +28,16 @@ static const struct {
     {"[3~", KEY_DELETE},
 };
 
+// The terminal passes on CR as LF, and LF as CR. See open_terminal.
+static bool swaps_cr_and_lf;
+
 // Returns the keypad's key for a character from the terminal. If it has none, this returns NO_KEY,
 // or 0 if the character isn't text, so that nobody would miss it.
 static uint32_t key_for(wint_t typed) {
   if (typed >= 'a' && typed <= 'z') return plain[typed - 'a'];
   if (typed >= 'A' && typed <= 'Z') return shifted[typed - 'A'];
   if (typed == '\b' || typed == DELETE) return KEY_BACKSPACE;
-  if (typed == '\n') return KEY_PRINT;
+  if (typed == '\r' || typed == '\n') return KEY_PRINT;
   if (typed == '\t') return KEY_DOUBLE;
   if (typed == CTRL_R) return KEY_REOPEN;
   if (typed == CTRL_U) return KEY_CLEAR;
@@ -48,6 +52,8 @@ static uint32_t key_for(wint_t typed) {
 static wint_t read_character(void) {
   int byte = getchar();
   if (byte == EOF) return WEOF;
+  if (swaps_cr_and_lf && byte == '\r') return '\n';
+  if (swaps_cr_and_lf && byte == '\n') return '\r';
   if (byte < 0x80) return byte;
   if (byte < 0xE1 || byte > 0xEF) return NO_KEY;
 
@@ -61,6 +67,15 @@ static wint_t read_character(void) {
     character = character << 6 | (byte & 0x3F);
   }
   return character;
+}
+
+// Skips the LF of a CR LF. The CR doesn't wait to see whether one follows.
+static wint_t next_character(void) {
+  static wint_t last;
+  bool is_after_cr = last == '\r';
+  last = read_character();
+  if (is_after_cr && last == '\n') last = read_character();
+  return last;
 }
 
 // A terminal sends all of one key's bytes at once, so after a pause this returns EOF, and leaves
@@ -105,11 +120,14 @@ static uint32_t read_escape_sequence(void) {
 void keypad_start(void) {
   // next_byte_of_key wouldn't see bytes that were waiting in a buffer.
   if (isatty(STDIN_FILENO)) setvbuf(stdin, NULL, _IONBF, 0);
+
+  struct termios settings;
+  swaps_cr_and_lf = tcgetattr(STDIN_FILENO, &settings) == 0 && (settings.c_iflag & INLCR);
 }
 
 bool keypad_read(uint32_t *key) {
   do {
-    wint_t typed = read_character();
+    wint_t typed = next_character();
     if (typed == WEOF || typed == CTRL_C || typed == CTRL_D) return false;
     *key = typed == ESCAPE ? read_escape_sequence() : key_for(typed);
   } while (*key == 0);

@@ -198,7 +198,12 @@ static void open_terminal(void) {
   struct termios settings = original_settings;
   settings.c_lflag &= ~(ICANON | IEXTEN | ISIG);
   if (isatty(STDOUT_FILENO)) settings.c_lflag &= ~ECHO;  // The display shows what was typed.
-  settings.c_iflag &= ~IXON;
+  settings.c_iflag &= ~(IXON | IGNCR | INLCR);
+
+  // The keypad has to tell CR from LF. ICRNL makes CR into LF, but without it Enter would be echoed
+  // as ^M. So where it's set, LF is made into CR too, and the keypad swaps them back.
+  if (settings.c_iflag & ICRNL) settings.c_iflag |= INLCR;
+
   settings.c_cc[VMIN] = 1;
   settings.c_cc[VTIME] = 0;
   if (tcsetattr(STDIN_FILENO, TCSANOW, &settings) != 0) fail();
