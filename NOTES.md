@@ -43,4 +43,5 @@ None.
 - The trace shows the cursor as `|`, only when text follows it, and writes a line `full` before the display line when a key doesn't fit. The panel says so until the next key, and shows the cursor in its true place on an 80 by 24 terminal, where a long label takes two rows.
 - The simulated printer writes each label at once, and stops with a message if it can't. On a terminal it takes each key as it's pressed, with or without the panel, and echoes keys only if its output goes elsewhere.
 - CR, LF and CR LF are each one Print, on a terminal or through a pipe. CR prints at once, and an LF belongs to it if that's the very next byte, however late.
+- The number pad works in a terminal's application mode too: Escape `O` and then `j` to `y` type `*+,-./0123456789` in that order, and Escape `O` `M` is Print.
 - The terminal's Left, Right, Home, End and Delete work in their usual forms, also through a pipe. They're ignored if they're sent with Shift, Ctrl or Alt in their code, as are the other arrows and function keys. `[` or `O` just after Escape is taken to begin one of those. On a terminal, a pause of 0.1 s ends it, and whatever comes later is typed, even the rest of an arrow that a slow link held up.

@@ -26,6 +26,12 @@ static const struct {
     {"[H", KEY_HOME},  {"OH", KEY_HOME}, {"[1~", KEY_HOME}, {"[7~", KEY_HOME},
     {"[F", KEY_END},   {"OF", KEY_END},  {"[4~", KEY_END},  {"[8~", KEY_END},
     {"[3~", KEY_DELETE},
+
+    // The number pad, in a terminal's application mode.
+    {"Oj", '*'}, {"Ok", '+'}, {"Ol", ','}, {"Om", '-'}, {"On", '.'}, {"Oo", '/'},
+    {"Op", '0'}, {"Oq", '1'}, {"Or", '2'}, {"Os", '3'}, {"Ot", '4'},
+    {"Ou", '5'}, {"Ov", '6'}, {"Ow", '7'}, {"Ox", '8'}, {"Oy", '9'},
+    {"OM", KEY_PRINT},
 };
 
 // The terminal passes on CR as LF, and LF as CR. See open_terminal.
