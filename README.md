@@ -28,6 +28,14 @@ Run `out/printer` by itself to type on it, with your keyboard set to English. It
 
 The simulated keypad has no keys for characters such as ½ and ×, or for decomposed syllables. If it drops any, or a key doesn't fit on the label, the panel shows `Some input was left out.` until Clear. Without the panel, each Print until Clear writes `printer: some input was left out of Print N` to standard error, where N counts every Print from 1. The label is still printed, and the exit status is still 0.
 
+Print keeps the text for the next jar, so a file of names needs a Clear between them, or each is added to the one before. This prints a label for each line of names.txt, by putting Ctrl-U in front of it:
+
+```sh
+awk '{ print "\025" $0 }' names.txt | out/printer
+```
+
+The printer only prints a line when it ends, so the last line needs its line ending too, which awk adds if it's missing. For awk, the lines have to end in LF or CR LF. A warning's N is then the line's number. Latin letters and tabs are keys here too, so `500g` prints `500ㅎ`.
+
 ## Keep a label from C
 ```c
 #include <stdio.h>

@@ -1,6 +1,7 @@
 #!/usr/bin/env python3
 """Runs README.md's commands and examples just as they're written, in a copy of the package."""
 
+import itertools
 import re
 import shutil
 import subprocess
@@ -9,7 +10,7 @@ import unittest
 from pathlib import Path
 
 README = Path("README.md").read_text(encoding="utf-8")
-[COMMANDS] = re.findall(r"^```sh\n(.*?)^```", README, re.DOTALL | re.MULTILINE)
+[COMMANDS, PRINT_NAMES] = re.findall(r"^```sh\n(.*?)^```", README, re.DOTALL | re.MULTILINE)
 [LABEL_EXAMPLE, COMPOSER_EXAMPLE] = re.findall(r"^```c\n(.*?)^```", README, re.DOTALL | re.MULTILINE)
 
 
@@ -39,6 +40,16 @@ class ReadmeTest(unittest.TestCase):
             "display: ", "display: [ㄷ]", "display: [다]", "display: [달]", "display: [닭]", "display: 달[기]",
             "label: 달기", "display: 달기",
         ])
+
+    def test_a_file_of_names_prints_a_label_for_each(self):
+        wanted = ["label: 김치", "label: 깍두기", "printer: some input was left out of Print 4", "label: 무 1", "label: 파"]
+        for ending, last in itertools.product(["\n", "\r\n"], [[], [""]]):
+            names = ending.join(["\ufeff김치", "깍두기", "", "무 1½", "파", *last])
+            (self.folder / "names.txt").write_bytes(names.encode())
+            self.assertEqual(self.shell(PRINT_NAMES.strip() + " 2>&1"), wanted, repr(names))
+
+    def test_a_last_line_with_no_ending_is_not_printed(self):
+        self.assertEqual(self.shell("out/printer", "김치\n\x15깍두기"), ["label: 김치"])
 
     def test_each_row_of_keys_gives_what_the_table_says(self):
         rows = re.findall(r"^\| ([ㄱ-ㅣ].*)\|(.*)\|(.*)\|$", README, re.MULTILINE)
