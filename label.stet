@@ -88,8 +88,8 @@ export fn Label.unfinished(self) -> Int? {
 // Types a character at the cursor, given as its code point. One of the keypad's 33 letters goes
 // into a syllable, and any other character goes in as finished text. A control character, or a
 // number that isn't a character, is a bad key, and changes nothing. A key that would make 65
-// characters is refused as full, and leaves the text and the cursor as they were. So is every key
-// and Double after it, until the label is edited, finished or cleared.
+// characters is refused as full, and so is all typing after it, until the label is edited, finished
+// or cleared. The text and the cursor then stay as they were.
 export fn Label.press(edit self, key: u32) fails LabelRefusal {
   spec run = (old self).run()
   spec is_joining = is_letter_key(key) and run.last() is some(last) and joins(last, key)
@@ -137,8 +137,7 @@ export fn Label.press(edit self, key: u32) fails LabelRefusal {
 // Swaps the unfinished character's last letter for its partner, such as ㄱ for ㄲ, which lands
 // where it would have if it had been typed instead. It changes nothing if there's no such letter.
 // If the partner would be a 65th character, it's refused as full, and the plain letter stays.
-// As with `press`, so is every key and Double after it, until the label is edited, finished or
-// cleared.
+// As with `press`, one refusal as full makes the label refuse all typing, including Double.
 export fn Label.double(edit self) fails LabelRefusal {
   spec run = (old self).run()
   spec keys = keys_of_all(run)
@@ -171,6 +170,11 @@ export fn Label.double(edit self) fails LabelRefusal {
   block = @block_before(@position)
   plain = block.last_letter() else return
   partner = letters.partner_of(plain) else return
+
+  // The block takes the partner exactly when some block is typed that way.
+  spec shorter = block.without_last_letter()
+  prove doubled == shorter.keys() + [partner.key()]
+  prove needs_room == (shorter is not :empty and shorter.extended(partner) is none)
   @type_letter(block.without_last_letter(), partner)
 }
 
