@@ -24,7 +24,7 @@ echo 'aufclqhRdma 1/6' | out/printer     # label: 멸치볶음 1/6
 echo 'ㄷㅏㄹㄱㅣ' | out/printer --trace   # shows the display after each key
 ```
 
-Run `out/printer` by itself to type on it, with your keyboard set to English. It draws the two-set layout. Tab is Double, so ㄱ and Tab make ㄲ. Left, Right, Home, End, Delete and Backspace edit the label, and Ctrl-R reopens the syllable before the cursor. Enter prints, Ctrl-U clears and Ctrl-D quits. You can paste a name too.
+Run `out/printer` by itself to type on it, with your keyboard set to English. It draws the two-set layout. Tab is Double, so ㄱ and Tab make ㄲ. Left, Right, Home, End, Delete and Backspace edit the label, and Ctrl-R reopens the syllable before the cursor. Enter prints, Ctrl-U clears and Ctrl-D quits. The number pad works in either of a terminal's modes, and you can paste a name too.
 
 The simulated keypad has no keys for characters such as ½ and ×, or for decomposed syllables. If it drops any, or a key doesn't fit on the label, the panel shows `Some input was left out.` until Clear. Without the panel, each Print until Clear writes `printer: some input was left out of Print N` to standard error, where N counts every Print from 1. The label is still printed, and the exit status is still 0.
 
@@ -115,6 +115,7 @@ Here the firmware keeps the finished text, and shows the unfinished syllable aft
 
 ## Limits
 - The first letter of a 65th syllable can change the 64th, since a letter that joins the unfinished block still fits until a key is refused. If the 64th is 치, typing 전 makes it 칮 before ㅓ and ㄴ are refused. One Backspace takes it back.
+- Clear takes the panel's warning away, even if it's pasted straight after the Print. So give a list of names through a pipe, where the warnings stay.
 - The simulated printer takes CR, LF and CR LF as one Print each. But some terminals paste CR LF as CR CR, which can't be told from two Enters, and so prints two labels. So does a CR LF that reaches a terminal before the printer has started, if the terminal has already made it into LF LF.
 
 ## What's proved
@@ -160,6 +161,6 @@ They all assume a label or a composer that `new` made, that nothing else has wri
 
 - **That the proofs' spellings are really Korean's.** Every key is tried in each of a composer's 11,213 states against a separate model, generated keys are tried on a label against another, and all 11,172 syllables are typed and reopened on a label from C, spelled by their names in Unicode's database.
 - **That the 26 plain letters and Double type every syllable.** All 11,172 are typed that way on an empty label, after each kind of block and in a label's last place.
-- **All of the C in hosts/c/,** so also that the display shows the text and the cursor, and that Print puts just that text on the label. test/hosts.sh types on the printer through a pipe and a terminal, and after each key compares the display and any label with hosts/c/model.py. It also feeds it random bytes and input that has no key, and then does it all again under the sanitizers. Other tests stop the printer with signals, failed reads and writes and a lack of memory, and check what it says and that the terminal is restored. The terminal's bytes are compared, and the cursor's place is checked on a model of an 80 by 24 screen, but not on a real one.
+- **All of the C in hosts/c/,** so also that the display shows the text and the cursor, that Print puts just that text on the label, that a warning comes exactly when input was left out, and that each line ending is one Print. test/hosts.sh types on the printer through a pipe and a terminal, and after each key compares the display and any label or warning with hosts/c/model.py. It also feeds it random bytes, input that has no key, and line endings under each of a terminal's translations, and then does it all again under the sanitizers. Other tests stop the printer with signals, failed reads and writes and a lack of memory, and check what it says and that the terminal is restored. The terminal's bytes are compared, and the cursor's place is checked on a model of an 80 by 24 screen, but not on a real one.
 - **The sizes of the state and the code, and doing without a heap or a C library.** test/bare.sh links and runs a caller that has neither, and allows the library 20 KB. It's skipped unless the machine is x86-64 Linux.
 - **This page's commands, its first table and its C examples.** test/readme.py runs them as they're written here.
