@@ -1,21 +1,14 @@
 """Types on the simulated printer through a terminal, and checks each panel that it draws."""
 
-import os
-import pty
 import re
-import select
-import subprocess
-import termios
 import time
 import unicodedata
 import unittest
 
 import model
+from harness import CLEAR_SCREEN, CTRL_C, CTRL_D, ENTER, RESTORE_CURSOR, SAVE_CURSOR, RunningTest
 from model import BACKSPACE, CLEAR, DOUBLE, HOME, LEFT, NO_KEY, PRINT, REOPEN, RIGHT
 
-PRINTER = os.environ["PRINTER"]
-ENTER, CTRL_C, CTRL_D = "\r", "\x03", "\x04"
-CLEAR_SCREEN, SAVE_CURSOR, RESTORE_CURSOR = "\x1b[H\x1b[J", "\x1b7", "\x1b8"
 UNDERLINE, REVERSE, NORMAL = "\x1b[4m", "\x1b[7m", "\x1b[0m"
 
 
@@ -53,31 +46,17 @@ def screen(drawn):
     return cells, cursor
 
 
-class PanelTest(unittest.TestCase):
+class PanelTest(RunningTest):
     def setUp(self):
-        self.ours, self.theirs = pty.openpty()
-        self.addCleanup(os.close, self.ours)
-        self.addCleanup(os.close, self.theirs)
-        self.settings = termios.tcgetattr(self.theirs)
-        self.printer = subprocess.Popen([PRINTER], stdin=self.theirs, stdout=self.theirs)
-        self.addCleanup(self.printer.wait)
-        self.addCleanup(self.printer.kill)
-
-        first = self.read_through(RESTORE_CURSOR)
+        self.printer = self.start_on_terminal()
+        first = self.printer.output.read_through(RESTORE_CURSOR)
         self.assertTrue(first.startswith(CLEAR_SCREEN) and first.endswith(panel()), first)
         self.legend = first.removeprefix(CLEAR_SCREEN).removesuffix(panel())
 
-    def read_through(self, ending):
-        seen = b""
-        while not seen.endswith(ending.encode()):
-            self.assertTrue(select.select([self.ours], [], [], 30)[0], seen)
-            seen += os.read(self.ours, 4096)
-        return seen.decode()
-
     def press(self, key):
         """Returns what's drawn below the legend. An echo, or any other stray byte, fails the test."""
-        os.write(self.ours, model.sent(key).encode())
-        drawn = self.read_through(RESTORE_CURSOR)
+        self.printer.send(model.sent(key))
+        drawn = self.printer.output.read_through(RESTORE_CURSOR)
         self.assertTrue(drawn.startswith(CLEAR_SCREEN + self.legend), drawn)
         return drawn.removeprefix(CLEAR_SCREEN + self.legend)
 
@@ -86,10 +65,9 @@ class PanelTest(unittest.TestCase):
         return [self.press(key) for key in keys][-1]
 
     def quit(self, key=CTRL_D):
-        os.write(self.ours, key.encode())
-        self.assertEqual(self.read_through(CLEAR_SCREEN), CLEAR_SCREEN)
-        self.assertEqual(self.printer.wait(timeout=30), 0)
-        self.assertEqual(termios.tcgetattr(self.theirs), self.settings)
+        self.printer.send(key)
+        self.assert_ends(self.printer, 0)
+        self.assertEqual(self.printer.output.read_to_end(), CLEAR_SCREEN)
 
     def test_a_terminal_shows_each_key_at_once_and_is_restored(self):
         self.assertEqual(self.type("ekfr"), panel("", "닭"))
@@ -179,7 +157,7 @@ class PanelTest(unittest.TestCase):
         # These two keys would begin an arrow, if they came at the same moment as the Escape.
         self.press("d")
         for key, wanted in [("O", panel("", "얘")), ("[", panel("얘["))]:
-            os.write(self.ours, b"\x1b")
+            self.printer.send("\x1b")
             time.sleep(1)
             self.assertEqual(self.press(key), wanted)
         self.quit()
@@ -197,7 +175,7 @@ class PanelTest(unittest.TestCase):
         printer, label_count, last_label = model.Printer(), 0, ""
         for count, key in enumerate(keys, 1):
             if key == NO_KEY and printer.has_left_out:
-                os.write(self.ours, key.encode())  # There's nothing new to draw.
+                self.printer.send(key)  # There's nothing new to draw.
                 continue
             if label := printer.press(key):
                 label_count, last_label = label_count + 1, label
