@@ -1,37 +1,51 @@
 """Types on the simulated printer, whose path is in PRINTER, through a pipe."""
 
 import itertools
-import os
 import random
 import string
 import subprocess
 import unittest
+from subprocess import PIPE, STDOUT
 
 import model
+from harness import PRINTER, encoded
 from model import BACKSPACE, CLEAR, DELETE, EDITS, END, HOME, LEFT, LETTERS, MARKS, PRINT, REOPEN, RIGHT
 from model import DOUBLE, PARTNERS, SPELLINGS, sent, warning
 
-PRINTER = os.environ["PRINTER"]
+
+def run(keys, *options, stderr=PIPE, status=0):
+    """Pipes these keys to a new printer, checks its exit status, and returns what it wrote to each stream."""
+    done = subprocess.run([PRINTER, *options], input=encoded(keys), stdout=PIPE, stderr=stderr, timeout=60)
+    assert done.returncode == status, (done.returncode, (done.stderr or done.stdout)[-4000:])
+    return done.stdout.decode(), (done.stderr or b"").decode()
 
 
-def run(keys, *options):
+def written(keys, *options):
     """Returns the lines of both streams, in the order that they were written."""
-    data = keys if isinstance(keys, bytes) else keys.encode()
-    done = subprocess.run([PRINTER, *options], input=data, stdout=subprocess.PIPE, stderr=subprocess.STDOUT,
-                          timeout=60)
-    assert done.returncode == 0, done.stdout[-4000:].decode(errors="replace")
-    return done.stdout.decode().splitlines()
+    return run(keys, *options, stderr=STDOUT)[0].splitlines()
+
+
+def trace(keys):
+    return written(keys, "--trace")
 
 
 def labels(keys):
-    """Returns each label's text, and any warnings among them."""
-    return [line.removeprefix("label: ") for line in run(keys)]
+    """Returns each label's text. A warning, or any other line, fails the test."""
+    lines = written(keys)
+    for line in lines:
+        assert line.startswith("label: "), line
+    return [line.removeprefix("label: ") for line in lines]
 
 
 class PrinterTest(unittest.TestCase):
+    def assert_prints(self, keys, texts, *, warned):
+        """Checks the labels on standard output, and which Prints standard error warns of."""
+        self.assertEqual(run(keys), ("".join(f"label: {text}\n" for text in texts),
+                                     "".join(warning(number) + "\n" for number in warned)))
+
     def assert_follows_the_model(self, keys, data=None):
         """Checks the display after each key, and each label and warning."""
-        lines = iter(run(data or sent(keys), "--trace"))
+        lines = iter(trace(data or sent(keys)))
         self.assertEqual(next(lines), "display: ")
         printer = model.Printer()
         for count, key in enumerate(keys, 1):
@@ -42,7 +56,7 @@ class PrinterTest(unittest.TestCase):
 
     def test_the_display_follows_each_key(self):
         shown = ["", "[ㄱ]", "[가]", "[간]", "가[나]", "[간]", "[가]", "[ㄱ]", "", ""]
-        self.assertEqual(run("ㄱㅏㄴㅏ" + BACKSPACE * 5, "--trace"), ["display: " + text for text in shown])
+        self.assertEqual(trace("ㄱㅏㄴㅏ" + BACKSPACE * 5), ["display: " + text for text in shown])
 
     def test_backspace_undoes_a_stray_vowel(self):
         self.assertEqual(labels("ㄱㅣㅁㅏ" + BACKSPACE + "ㅊㅣ\n"), ["김치"])
@@ -50,11 +64,11 @@ class PrinterTest(unittest.TestCase):
     def test_the_trace_says_when_a_key_does_not_fit(self):
         zeros = "0" * 63
         keys = zeros + "ㄱㅏㄴㅏ ㅈ" + REOPEN + "ㅈ\n"
-        self.assertEqual(run(keys, "--trace")[66:], [
+        self.assertEqual(trace(keys)[66:], [
             f"display: {zeros}[간]", *["full", f"display: {zeros}[간]"] * 3, f"display: {zeros}[간]",
             f"display: {zeros}[갅]", warning(1), f"label: {zeros}갅", f"display: {zeros}갅",
         ])
-        self.assertEqual(run(keys), [warning(1), f"label: {zeros}갅"])
+        self.assertEqual(written(keys), [warning(1), f"label: {zeros}갅"])
 
     def test_only_the_second_of_a_pair_moves(self):
         self.assertEqual(labels("ㄷㅏㄹㄱㅣ\n"), ["달기"])
@@ -77,23 +91,16 @@ class PrinterTest(unittest.TestCase):
         self.assertEqual(labels(f"김치\r\n{CLEAR}깍두기\r\n"), ["김치", "깍두기"])
 
     def test_the_number_pad_works_in_application_mode(self):
-        self.assert_prints(b"1\x1bOn\x1bOu\x1bOM", ["1.5"], warned=[])
+        self.assert_prints("1\x1bOn\x1bOu\x1bOM", ["1.5"], warned=[])
 
     def test_ctrl_h_is_backspace_too(self):
         self.assertEqual(labels("ekfr\b\n"), ["달"])
 
     def test_input_that_has_no_key_types_nothing(self):
-        self.assertEqual(labels("r\0\vé₩😀ㅘ".encode() + b"\xff\xe3\x84k\n\xe3"), [warning(1), "가"])
-
-    def assert_prints(self, data, labels, warned):
-        """Checks the labels on standard output, and which Prints standard error warns of."""
-        done = subprocess.run([PRINTER], input=data, capture_output=True, timeout=60)
-        self.assertEqual(done.stdout.decode(), "".join(f"label: {label}\n" for label in labels))
-        self.assertEqual(done.stderr.decode(), "".join(warning(number) + "\n" for number in warned))
-        self.assertEqual(done.returncode, 0)
+        self.assertEqual(written("r\0\vé₩😀ㅘ".encode() + b"\xff\xe3\x84k\n\xe3"), [warning(1), "label: 가"])
 
     def test_each_print_warns_of_a_dropped_character_until_clear(self):
-        self.assert_prints(f"김치 1½ 3×4\n\n{CLEAR}무\n".encode(), ["김치 1 34", "김치 1 34", "무"], warned=[1, 2])
+        self.assert_prints(f"김치 1½ 3×4\n\n{CLEAR}무\n", ["김치 1 34", "김치 1 34", "무"], warned=[1, 2])
 
     def test_an_empty_print_counts_and_a_stray_byte_warns(self):
         decomposed = "\u1100\u1175\u11b7\u110e\u1175"
@@ -101,22 +108,23 @@ class PrinterTest(unittest.TestCase):
                            ["김치", "김치"], warned=[1, 3])
 
     def test_a_price_that_is_cut_short_is_warned_of(self):
-        self.assert_prints(("가" * 60 + " 12000\n").encode(), ["가" * 60 + " 120"], warned=[1])
+        self.assert_prints("가" * 60 + " 12000\n", ["가" * 60 + " 120"], warned=[1])
 
     def test_no_other_character_in_unicode_is_a_key(self):
         keys = set(LETTERS + MARKS + string.ascii_letters + BACKSPACE + PRINT + CLEAR + REOPEN + "\r\b\x03\x04")
         keys.update(SPELLINGS, DOUBLE)
         codes = itertools.chain(range(0xD800), range(0xE000, 0x110000))
         others = "".join(chr(code) for code in codes if chr(code) not in keys)
-        self.assertEqual(run("r" + others + "k", "--trace"), ["display: ", "display: [ㄱ]", "display: [가]"])
+        self.assertEqual(trace("r" + others + "k"), ["display: ", "display: [ㄱ]", "display: [가]"])
 
     def test_each_character_beyond_ascii_is_printed_or_warned_of(self):
         codes = itertools.chain(range(0x80, 0xD800), range(0xE000, 0x10000), range(0x10000, 0x110000, 0xFF))
         pasted = [chr(code) for code in codes if code != 0xFEFF]
-        lines = labels("".join(CLEAR + character + PRINT for character in pasted))
+        lines = written("".join(CLEAR + character + PRINT for character in pasted))
         self.assertEqual(len(lines), len(pasted))
         for number, (character, line) in enumerate(zip(pasted, lines), 1):
-            self.assertEqual(line, character if character in LETTERS or character in SPELLINGS else warning(number))
+            has_key = character in LETTERS or character in SPELLINGS
+            self.assertEqual(line, "label: " + character if has_key else warning(number))
 
     def test_a_line_is_warned_of_exactly_when_its_label_differs_from_it(self):
         # This knows nothing of why a label might differ, and doesn't use the model's printer.
@@ -124,13 +132,13 @@ class PrinterTest(unittest.TestCase):
         characters, weights = "김치닭쌀꽤 1,/½×\u1100", [40] * 9 + [1] * 3
         for spell in [str, lambda each: SPELLINGS.get(each, each)]:
             texts = ["1" + "".join(draw.choices(characters, weights, k=draw.randrange(70))) for _ in range(2_000)]
-            lines = iter(labels("".join(CLEAR + "".join(map(spell, text)) + PRINT for text in texts)))
+            lines = iter(written("".join(CLEAR + "".join(map(spell, text)) + PRINT for text in texts)))
             for number, text in enumerate(texts, 1):
                 line = next(lines)
                 if line == warning(number):
-                    self.assertNotEqual(next(lines), text)
+                    self.assertNotEqual(next(lines), "label: " + text)
                 else:
-                    self.assertEqual(line, text)
+                    self.assertEqual(line, "label: " + text)
             self.assertEqual(list(lines), [])
 
     def test_drawn_bytes_follow_the_model(self):
@@ -156,10 +164,10 @@ class PrinterTest(unittest.TestCase):
         pieces += [letter.encode()[:size] for letter in LETTERS for size in (1, 2, 3)]
         pieces += [b"\x1b", b"\x1b[", b"\x1bO"] * 10
         noise = b"".join(random.Random(1).choices(pieces, k=500_000))
-        printed = labels(noise + (CLEAR + "rlacl" + PRINT).encode())
-        texts = [line for line in printed if not line.startswith(warning(""))]
+        lines = written(noise + (CLEAR + "rlacl" + PRINT).encode())
+        texts = [line.removeprefix("label: ") for line in lines if not line.startswith(warning(""))]
         self.assertLessEqual(set("".join(texts)), set(model.BLOCKS.values()) | set(MARKS))
-        self.assertEqual(printed[-1], "김치")
+        self.assertEqual(lines[-1], "label: 김치")
 
     def test_other_arrows_and_function_keys_type_nothing(self):
         self.assertEqual(labels("r\x1b[A\x1b[1;5C\x1bOP\x1b[2~\x1bk\n\x1b"), ["가"])
@@ -168,7 +176,7 @@ class PrinterTest(unittest.TestCase):
         shown = {LEFT: "1|234", RIGHT: "123|4", HOME: "|1234", END: "1234", DELETE: "12|4"}
         for key, forms in model.SEQUENCES.items():
             for form in forms:
-                lines = run("1234" + sent(LEFT * 2) + form, "--trace")
+                lines = trace("1234" + sent(LEFT * 2) + form)
                 self.assertEqual(lines[6:], ["display: 12|34", "display: " + shown[key]], repr(form))
 
     def test_no_other_sequence_is_a_key(self):
@@ -177,17 +185,17 @@ class PrinterTest(unittest.TestCase):
         others = {f"\x1b{start}{middle}{chr(last)}" for start in "[O" for middle in middles
                   for last in [ord("$"), *range(ord("@"), ord("~") + 1)] if middle or chr(last) != "["}
         others -= set(itertools.chain(model.NUMBER_PAD, *model.SEQUENCES.values()))
-        self.assertEqual(run("r" + "".join(sorted(others)) + "k", "--trace"),
+        self.assertEqual(trace("r" + "".join(sorted(others)) + "k"),
                          ["display: ", "display: [ㄱ]", "display: [가]"])
 
     def test_a_label_can_be_mended_and_printed_again(self):
         keys = "qocnrlacl 1/6\n" + HOME + DELETE * 2 + "dufan\n"
         self.assertEqual(labels(sent(keys)), ["배추김치 1/6", "열무김치 1/6"])
-        self.assertEqual(run(sent(keys), "--trace")[-3:],
+        self.assertEqual(trace(sent(keys))[-3:],
                          ["display: 열[무]|김치 1/6", "label: 열무김치 1/6", "display: 열무|김치 1/6"])
 
     def test_ctrl_r_reopens_a_syllable(self):
-        lines = run(sent("ekfrkfql" + LEFT * 2 + REOPEN + "r" + END + BACKSPACE), "--trace")
+        lines = trace(sent("ekfrkfql" + LEFT * 2 + REOPEN + "r" + END + BACKSPACE))
         shown = ["달갈|비", "달|갈비", "[달]|갈비", "[닭]|갈비", "닭갈비", "닭갈"]
         self.assertEqual(lines[9:], ["display: " + text for text in shown])
 
@@ -195,21 +203,21 @@ class PrinterTest(unittest.TestCase):
         names = ["r\tkrenrl", "aufclqhr\tdma", "rlaclw\tlro", "rp\tfksakfdl"]
         self.assertEqual(labels("".join(name + PRINT + CLEAR for name in names)),
                          ["깍두기", "멸치볶음", "김치찌개", "계란말이"])
-        lines = run("ㄷㅡㄹㄱ" + DOUBLE * 2 + "ㅐ" + BACKSPACE * 2, "--trace")
+        lines = trace("ㄷㅡㄹㄱ" + DOUBLE * 2 + "ㅐ" + BACKSPACE * 2)
         shown = ["[듥]", "들[ㄲ]", "들[ㄲ]", "들[깨]", "들[ㄲ]", "[들]"]
         self.assertEqual(lines[4:], ["display: " + text for text in shown])
 
     def test_the_trace_says_when_a_partner_does_not_fit(self):
         zeros = "0" * 63
-        self.assertEqual(run(zeros + "ㅊㅣㅈ" + DOUBLE + BACKSPACE + "ㄱ" + DOUBLE, "--trace")[66:], [
+        self.assertEqual(trace(zeros + "ㅊㅣㅈ" + DOUBLE + BACKSPACE + "ㄱ" + DOUBLE)[66:], [
             f"display: {zeros}[칮]", "full", f"display: {zeros}[칮]", f"display: {zeros}[치]",
             f"display: {zeros}[칙]", f"display: {zeros}[칚]",
         ])
 
     def test_a_syllable_that_does_not_fit_leaves_the_one_before_it_alone(self):
         zeros = "0" * 63
-        self.assertEqual(labels(f"{zeros}ㄱㅜㄱㄷ{DOUBLE}ㅓㄱ\n{CLEAR}{zeros}ㄱㅗㅃㅏ\n"),
-                         [warning(1), zeros + "국", warning(2), zeros + "고"])
+        self.assertEqual(written(f"{zeros}ㄱㅜㄱㄷ{DOUBLE}ㅓㄱ\n{CLEAR}{zeros}ㄱㅗㅃㅏ\n"),
+                         [warning(1), f"label: {zeros}국", warning(2), f"label: {zeros}고"])
 
     def test_every_syllable_can_be_typed_with_the_plain_letters_and_double(self):
         without_shift = str.maketrans({partner: plain + DOUBLE for plain, partner in PARTNERS.items()})
@@ -222,7 +230,7 @@ class PrinterTest(unittest.TestCase):
 
     def test_a_pasted_name_goes_in_whole(self):
         self.assertEqual(labels("김치 1/6\n"), ["김치 1/6"])
-        lines = run("된장1" + REOPEN + BACKSPACE + REOPEN + BACKSPACE * 4, "--trace")
+        lines = trace("된장1" + REOPEN + BACKSPACE + REOPEN + BACKSPACE * 4)
         shown = ["된장1", "된장", "된[장]", "된[자]", "된[ㅈ]", "된", ""]
         self.assertEqual(lines[4:], ["display: " + text for text in shown])
 
@@ -239,7 +247,7 @@ class PrinterTest(unittest.TestCase):
     def test_a_label_is_what_was_on_the_display(self):
         keys = list("rsefaqtRTEdwgkohjnplm 1") + [BACKSPACE] * 4 + [PRINT] * 4 + [CLEAR, DOUBLE] + list(EDITS)
         pressed = random.Random(1).choices(keys, k=50_000)
-        lines = iter(run(sent(pressed), "--trace"))
+        lines = iter(trace(sent(pressed)))
         display, has_left_out, print_count = next(lines), False, 0
         for key in pressed:
             has_left_out &= key != CLEAR
