@@ -59,6 +59,18 @@ test "any other character goes in as finished text" {
   expect typed(" ~\u{A0}é😀\u{10FFFF}") == " ~\u{A0}é😀\u{10FFFF}"
 }
 
+test "a combining mark is a character of its own" {
+  var label = label_of(zeros(62) + "e\u{301}")
+  expect label.text().size == 64
+  expect label.pass('1') fails :full
+  expect label.after("⌫") == zeros(62) + "e"
+}
+
+test "saved text comes back as it was only if each character is finished" {
+  expect typed("ㄱ⎙ㅏ⎙ ⎙5⎙g⎙") == "ㄱㅏ 5g"
+  expect typed("ㄱㅏ 5g") == "가 5g"
+}
+
 test "a bad key is refused, and the syllable goes on" {
   var label = label_of("ㄱㅗ")
   key: u32 = each(0, 0x7, 0x1F, 0x7F, 0x80, 0x9F, 0xD800, 0xDFFF, 0x110000, 0xFFFF_FFFF)

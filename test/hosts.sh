@@ -1,8 +1,12 @@
 #!/bin/sh
-# Builds the library and the simulated printer, and types on it. It runs in the package's folder.
+# Builds the library, runs test/copy.c, and then builds the simulated printer and types on it. It
+# runs in the package's folder.
 set -eu
 
 stet build --lib c --freestanding hangul.stet -o dist/c
+
+cc -Wall -Wextra -Werror -Idist/c test/copy.c dist/c/hangul_rt.c dist/c/libhangul.a -o dist/copy
+dist/copy
 
 # This printer runs out of memory. The library never allocates, so it's compiled as usual.
 export SCARCE_PRINTER=dist/scarce_printer

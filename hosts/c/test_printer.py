@@ -8,7 +8,7 @@ import unittest
 from subprocess import PIPE, STDOUT
 
 import model
-from harness import PRINTER, encoded
+from harness import CTRL_C, CTRL_D, PRINTER, encoded
 from model import BACKSPACE, CLEAR, DELETE, EDITS, END, HOME, LEFT, LETTERS, MARKS, PRINT, REOPEN, RIGHT
 from model import DOUBLE, PARTNERS, SPELLINGS, sent, warning
 
@@ -55,6 +55,16 @@ class PrinterTest(unittest.TestCase):
         self.assertEqual(list(lines), [])
 
 
+class StartAndEndTest(PrinterTest):
+    def test_any_option_but_one_trace_gets_the_usage(self):
+        for options in [["--help"], ["--trace", "--trace"]]:
+            self.assertEqual(run("김치\n", *options, status=2), ("", "usage: printer [--trace]\n"))
+
+    def test_nothing_is_read_after_ctrl_d_or_ctrl_c(self):
+        self.assert_prints(f"김치\n{CTRL_D}무\n", ["김치"], warned=[])
+        self.assert_prints(f"김치{CTRL_C}\n", [], warned=[])
+
+
 class TypingTest(PrinterTest):
     """Letters, marks and Backspace."""
 
@@ -90,6 +100,9 @@ class DoubleTest(PrinterTest):
         lines = trace("ㄷㅡㄹㄱ" + DOUBLE * 2 + "ㅐ" + BACKSPACE * 2)
         shown = ["[듥]", "들[ㄲ]", "들[ㄲ]", "들[깨]", "들[ㄲ]", "[들]"]
         self.assertEqual(lines[4:], ["display: " + text for text in shown])
+
+    def test_a_tab_between_columns_doubles_only_an_unfinished_syllable(self):
+        self.assert_prints(f"{CLEAR}rnr\t3000\n{CLEAR}국\t3000\n", ["굮3000", "국3000"], warned=[])
 
     def test_every_syllable_can_be_typed_with_the_plain_letters_and_double(self):
         without_shift = str.maketrans({partner: plain + DOUBLE for plain, partner in PARTNERS.items()})
@@ -136,6 +149,10 @@ class PrintingTest(PrinterTest):
         for ending, count in [("\r", 1), ("\r\n", 1), ("\r\r", 2), ("\n\r", 2)]:
             self.assertEqual(labels("김치" + ending), ["김치"] * count, repr(ending))
         self.assertEqual(labels(f"김치\r\n{CLEAR}깍두기\r\n"), ["김치", "깍두기"])
+
+    def test_an_lf_is_a_print_of_its_own_unless_the_byte_before_it_is_cr(self):
+        self.assert_prints("김치\r\ufeff\n", ["김치", "김치"], warned=[])
+        self.assert_prints("김치\x1bOM\n", ["김치", "김치"], warned=[])
 
     def test_a_label_is_what_was_on_the_display(self):
         keys = list("rsefaqtRTEdwgkohjnplm 1") + [BACKSPACE] * 4 + [PRINT] * 4 + [CLEAR, DOUBLE] + list(EDITS)
@@ -195,6 +212,9 @@ class CharacterTest(PrinterTest):
                          [" ".join("ㅂㅈㄷㄱㅅㅛㅕㅑㅐㅔㅁㄴㅇㄹㅎㅗㅓㅏㅣㅋㅌㅊㅍㅠㅜㅡ")])
         self.assertEqual(labels("QWERTYUIOPASDFGHJKLZXCVBNM".replace("", " ").strip() + PRINT),
                          [" ".join("ㅃㅉㄸㄲㅆㅛㅕㅑㅒㅖㅁㄴㅇㄹㅎㅗㅓㅏㅣㅋㅌㅊㅍㅠㅜㅡ")])
+
+    def test_latin_letters_are_keys_even_in_capitals_or_after_a_number(self):
+        self.assert_prints(f"{CLEAR}RLACL\n{CLEAR}500g\n", ["낌치", "500ㅎ"], warned=[])
 
     def test_ctrl_h_is_backspace_too(self):
         self.assertEqual(labels("ekfr\b\n"), ["달"])
@@ -256,6 +276,11 @@ class WarningTest(PrinterTest):
 
     def test_each_print_warns_of_a_dropped_character_until_clear(self):
         self.assert_prints(f"김치 1½ 3×4\n\n{CLEAR}무\n", ["김치 1 34", "김치 1 34", "무"], warned=[1, 2])
+
+    def test_the_warning_waits_for_a_print_and_only_clear_takes_it_away(self):
+        self.assert_prints("김치½", [], warned=[])
+        self.assert_prints(f"½{CLEAR}무\n", ["무"], warned=[])
+        self.assert_prints(f"무½{BACKSPACE}파\n", ["파"], warned=[1])
 
     def test_an_empty_print_counts_and_a_stray_byte_warns(self):
         decomposed = "\u1100\u1175\u11b7\u110e\u1175"
