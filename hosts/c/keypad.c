@@ -1,12 +1,10 @@
 #include "keypad.h"
 
-#include <poll.h>
 #include <stdio.h>
 #include <string.h>
-#include <termios.h>
-#include <unistd.h>
 #include <wchar.h>
 #include "firmware.h"
+#include "terminal.h"
 
 enum { CTRL_C = 3, CTRL_D = 4, CTRL_R = 18, CTRL_U = 21, ESCAPE = 27, DELETE = 127 };
 enum { BYTE_ORDER_MARK = 0xFEFF };
@@ -34,9 +32,6 @@ static const struct {
     {"OM", KEY_PRINT},
 };
 
-// The terminal passes on CR as LF, and LF as CR. See open_terminal.
-static bool swaps_cr_and_lf;
-
 // Returns the keypad's key for a character from the terminal. If it has none, this returns NO_KEY,
 // or 0 if the character isn't text, so that nobody would miss it.
 static uint32_t key_for(wint_t typed) {
@@ -56,18 +51,16 @@ static uint32_t key_for(wint_t typed) {
 // Reads a character of UTF-8. Anything beyond ASCII that isn't three bytes long can't be Hangul,
 // and comes back as NO_KEY, as does a stray byte.
 static wint_t read_character(void) {
-  int byte = getchar();
+  int byte = terminal_read();
   if (byte == EOF) return WEOF;
-  if (swaps_cr_and_lf && byte == '\r') return '\n';
-  if (swaps_cr_and_lf && byte == '\n') return '\r';
   if (byte < 0x80) return byte;
   if (byte < 0xE1 || byte > 0xEF) return NO_KEY;
 
   wint_t character = byte & 0x0F;
   for (int i = 0; i < 2; i++) {
-    byte = getchar();
+    byte = terminal_read();
     if ((byte & 0xC0) != 0x80) {
-      ungetc(byte, stdin);
+      terminal_unread(byte);
       return NO_KEY;
     }
     character = character << 6 | (byte & 0x3F);
@@ -86,11 +79,7 @@ static wint_t next_character(void) {
 
 // A terminal sends all of one key's bytes at once, so after a pause this returns EOF, and leaves
 // whatever comes later to be a key of its own.
-static int next_byte_of_key(void) {
-  struct pollfd input = {.fd = STDIN_FILENO, .events = POLLIN};
-  if (isatty(STDIN_FILENO) && poll(&input, 1, ESCAPE_WAIT_MS) == 0) return EOF;
-  return getchar();
-}
+static int next_byte_of_key(void) { return terminal_pauses_for(ESCAPE_WAIT_MS) ? EOF : terminal_read(); }
 
 static uint32_t key_for_sequence(const char *bytes) {
   for (size_t i = 0; i < sizeof sequences / sizeof *sequences; i++) {
@@ -119,16 +108,8 @@ static uint32_t read_escape_sequence(void) {
     keep(kept, byte);
     if ((byte >= '@' && byte <= '~') || byte == '$') return key_for_sequence(kept);
   }
-  ungetc(byte, stdin);
+  terminal_unread(byte);
   return 0;
-}
-
-void keypad_start(void) {
-  // next_byte_of_key wouldn't see bytes that were waiting in a buffer.
-  if (isatty(STDIN_FILENO)) setvbuf(stdin, NULL, _IONBF, 0);
-
-  struct termios settings;
-  swaps_cr_and_lf = tcgetattr(STDIN_FILENO, &settings) == 0 && (settings.c_iflag & INLCR);
 }
 
 bool keypad_read(uint32_t *key) {

@@ -9,9 +9,6 @@
 // Unicode's replacement character.
 enum { NO_KEY = 0xFFFD };
 
-// Call this once any terminal is set up, and before anything reads standard input.
-void keypad_start(void);
-
 // Waits for a key, or NO_KEY. Returns false when the input ends, or at Ctrl-C or Ctrl-D.
 bool keypad_read(uint32_t *key);
 

@@ -1,232 +1,74 @@
-// Runs the firmware, with standard output in place of the display and the print head.
-#include <errno.h>
+#include "terminal.h"
+
+#include <poll.h>
 #include <signal.h>
 #include <stdio.h>
 #include <stdlib.h>
-#include <string.h>
 #include <termios.h>
 #include <unistd.h>
-#include "firmware.h"
-#include "keypad.h"
 
-#define CLEAR_SCREEN "\033[H\033[J"
-#define UNDERLINE "\033[4m"
-#define REVERSE "\033[7m"
-#define NORMAL "\033[0m"
-#define SAVE_CURSOR "\0337"
-#define RESTORE_CURSOR "\0338"
-
-static const char legend[] =
-    "  qㅂ wㅈ eㄷ rㄱ tㅅ yㅛ uㅕ iㅑ oㅐ pㅔ     Qㅃ Wㅉ Eㄸ Rㄲ Tㅆ Oㅒ Pㅖ\n"
-    "   aㅁ sㄴ dㅇ fㄹ gㅎ hㅗ jㅓ kㅏ lㅣ\n"
-    "     zㅋ xㅌ cㅊ vㅍ bㅠ nㅜ mㅡ\n\n"
-    "  Tab is Double: after ㄱ ㄷ ㅂ ㅅ ㅈ ㅐ ㅔ, it makes ㄲ ㄸ ㅃ ㅆ ㅉ ㅒ ㅖ.\n"
-    "  Enter prints, Backspace undoes, Ctrl-U clears and Ctrl-D quits.\n"
-    "  Left, Right, Home, End and Delete edit, and Ctrl-R reopens a syllable.\n\n";
-
-// A terminal gets a panel that's redrawn at each key. A pipe gets a line for each label, and a trace
-// adds one for each key.
-static enum { PANEL, LABELS, TRACE } mode;
-
-// The panel keeps the last label in view.
-static uint32_t *last_label;
-static size_t last_label_size, label_count;
-
-// Some input since the last Clear isn't in the label.
-static bool has_left_out;
-
-// What the firmware last showed. Its text is good until the firmware's next key.
-static Display last_display;
-
+static bool is_terminal;
 static struct termios original_settings;
 
-static void close_panel(void) {
-  if (mode == PANEL) fputs(CLEAR_SCREEN, stdout);
-  fflush(stdout);
+// The keypad has to tell CR from LF. ICRNL makes CR into LF, but without it Enter would be echoed as
+// ^M. So where it's set, the terminal is told to make LF into CR too, and they're swapped back here.
+static bool swaps_cr_and_lf;
+
+static void keep_cr_and_lf_apart(struct termios *settings) {
+  swaps_cr_and_lf = settings->c_iflag & ICRNL;
+  settings->c_iflag &= ~(IGNCR | INLCR);
+  if (swaps_cr_and_lf) settings->c_iflag |= INLCR;
 }
 
-static _Noreturn void halt(const char *reason) {
-  close_panel();  // This comes first, or it would wipe out the reason.
-  fprintf(stderr, "printer: %s\n", reason);
-  exit(1);
+static int swapped(int byte) {
+  if (!swaps_cr_and_lf) return byte;
+  return byte == '\r' ? '\n' : byte == '\n' ? '\r' : byte;
 }
 
-static void fail(void) { halt(strerror(errno)); }
-
-// Whatever waits in the buffer is lost if the printer is stopped.
-static void flush_output(void) {
-  if (fflush(stdout) != 0 || ferror(stdout)) fail();
-}
-
-// Everything that the keypad can type is below U+0080, or from U+3131 to U+D7A3.
-static void put_character(uint32_t character) {
-  if (character < 0x80) {
-    putchar(character);
-  } else {
-    putchar(0xE0 | character >> 12);
-    putchar(0x80 | (character >> 6 & 0x3F));
-    putchar(0x80 | (character & 0x3F));
-  }
-}
-
-static void put_text(const uint32_t *text, size_t size) {
-  for (size_t i = 0; i < size; i++) put_character(text[i]);
-}
-
-// Puts one of the display's characters, between these marks if it's the unfinished one.
-static void put_marked(const Display *display, size_t at, const char *open, const char *close) {
-  bool is_unfinished = display->unfinished.is_some && (size_t)display->unfinished.value == at;
-  if (is_unfinished) fputs(open, stdout);
-  put_character(display->text.data[at]);
-  if (is_unfinished) fputs(close, stdout);
-}
-
-// This breaks a long label's row itself, and leaves the last column for the cursor. If the terminal
-// did it, a cursor that belongs at the start of the second row would be left on the first.
-static void draw_panel(const Display *display) {
-  enum { SCREEN_COLUMNS = 80 };
-  static const char heading[] = "  Display: ";
-  const int margin = sizeof heading - 1;
-
-  printf(CLEAR_SCREEN "%s%s", legend, heading);
-  int column = margin;
-  for (size_t at = 0; at < display->text.size; at++) {
-    int width = display->text.data[at] < 0x80 ? 1 : 2;
-    if (column + width >= SCREEN_COLUMNS) {
-      printf("\n%*s", margin, "");
-      column = margin;
-    }
-    if (at == display->cursor) fputs(SAVE_CURSOR, stdout);
-    put_marked(display, at, UNDERLINE, NORMAL);
-    column += width;
-  }
-  if (display->cursor == display->text.size) fputs(SAVE_CURSOR, stdout);
-  if (display->was_full) fputs("\n  The label is full.", stdout);
-  if (has_left_out) fputs("\n  Some input was left out.", stdout);
-  if (label_count > 0) {
-    printf("\n\n  Label %zu: " REVERSE " ", label_count);
-    put_text(last_label, last_label_size);
-    fputs(" " NORMAL, stdout);
-  }
-  fputs(RESTORE_CURSOR, stdout);
-}
-
-static void trace_display(const Display *display) {
-  if (display->was_full) puts("full");
-  fputs("display: ", stdout);
-  for (size_t at = 0; at < display->text.size; at++) {
-    if (at == display->cursor) putchar('|');
-    put_marked(display, at, "[", "]");
-  }
-  putchar('\n');
-}
-
-void display_show(const Display *display) {
-  last_display = *display;
-  if (display->was_full) has_left_out = true;
-  if (mode == PANEL) draw_panel(display);
-  if (mode == TRACE) trace_display(display);
-  flush_output();
-}
-
-void print_head_print(const uint32_t *text, size_t size) {
-  if (mode == PANEL) {
-    last_label = realloc(last_label, size * sizeof *text);
-    if (!last_label) halt("out of memory");
-    memcpy(last_label, text, size * sizeof *text);
-    last_label_size = size;
-    label_count++;
-  } else {
-    fputs("label: ", stdout);
-    put_text(text, size);
-    putchar('\n');
-    flush_output();
-  }
-}
-
-// The panel says so at once. The firmware gets no key, so the trace has no line for it.
-static void report_dropped_input(void) {
-  if (has_left_out) return;
-  has_left_out = true;
-  if (mode == PANEL) draw_panel(&last_display);
-  flush_output();
-}
-
-// The label is still printed if nothing reads standard error.
-static void warn_of_print(size_t number) {
-  void (*handler)(int) = signal(SIGPIPE, SIG_IGN);
-  fprintf(stderr, "printer: some input was left out of Print %zu\n", number);
-  signal(SIGPIPE, handler);
-}
-
-static void pass_keys(Firmware *firmware) {
-  size_t print_count = 0;  // Unlike label_count, this counts a Print of an empty display.
-  for (uint32_t key; keypad_read(&key);) {
-    if (key == NO_KEY) {
-      report_dropped_input();
-      continue;
-    }
-    if (key == KEY_CLEAR) has_left_out = false;
-    if (key == KEY_PRINT) {
-      print_count++;
-      if (has_left_out && mode != PANEL) warn_of_print(print_count);
-    }
-    firmware_key(firmware, key);
-  }
-}
-
-static void restore_terminal(void) { tcsetattr(STDIN_FILENO, TCSANOW, &original_settings); }
+static void restore_settings(void) { tcsetattr(STDIN_FILENO, TCSANOW, &original_settings); }
 
 static void end_by_signal(int number) {
-  restore_terminal();
+  restore_settings();
   signal(number, SIG_DFL);
   raise(number);
 }
 
-static void restore_terminal_at_signals(void) {
+static void restore_settings_at_signals(void) {
   static const int numbers[] = {SIGHUP, SIGINT, SIGQUIT, SIGPIPE, SIGTERM};
   for (size_t i = 0; i < sizeof numbers / sizeof *numbers; i++) {
     if (signal(numbers[i], end_by_signal) == SIG_IGN) signal(numbers[i], SIG_IGN);
   }
 }
 
-// Has the terminal pass on each key as it's pressed. Otherwise it would keep Backspace and Ctrl-U
-// for editing its own line, and Ctrl-S would freeze the display.
-static void open_terminal(void) {
-  if (tcgetattr(STDIN_FILENO, &original_settings) != 0) fail();
-  restore_terminal_at_signals();
+bool terminal_open(void) {
+  is_terminal = isatty(STDIN_FILENO);
+  if (!is_terminal) return true;
+  if (tcgetattr(STDIN_FILENO, &original_settings) != 0) return false;
+  restore_settings_at_signals();
+
+  // Otherwise the terminal would keep Backspace and Ctrl-U for editing its own line, and Ctrl-S would
+  // freeze the display.
   struct termios settings = original_settings;
   settings.c_lflag &= ~(ICANON | IEXTEN | ISIG);
-  if (isatty(STDOUT_FILENO)) settings.c_lflag &= ~ECHO;  // The display shows what was typed.
-  settings.c_iflag &= ~(IXON | IGNCR | INLCR);
-
-  // The keypad has to tell CR from LF. ICRNL makes CR into LF, but without it Enter would be echoed
-  // as ^M. So where it's set, LF is made into CR too, and the keypad swaps them back.
-  if (settings.c_iflag & ICRNL) settings.c_iflag |= INLCR;
-
+  settings.c_iflag &= ~IXON;
   settings.c_cc[VMIN] = 1;
   settings.c_cc[VTIME] = 0;
-  if (tcsetattr(STDIN_FILENO, TCSANOW, &settings) != 0) fail();
-  atexit(restore_terminal);
+
+  if (isatty(STDOUT_FILENO)) settings.c_lflag &= ~ECHO;  // The display shows what was typed.
+  keep_cr_and_lf_apart(&settings);
+  if (tcsetattr(STDIN_FILENO, TCSANOW, &settings) != 0) return false;
+  atexit(restore_settings);
+
+  // terminal_pauses_for wouldn't see bytes that were waiting in a buffer.
+  setvbuf(stdin, NULL, _IONBF, 0);
+  return true;
 }
 
-int main(int argc, char **argv) {
-  if (argc == 1) {
-    mode = isatty(STDIN_FILENO) && isatty(STDOUT_FILENO) ? PANEL : LABELS;
-  } else if (argc == 2 && strcmp(argv[1], "--trace") == 0) {
-    mode = TRACE;
-  } else {
-    fputs("usage: printer [--trace]\n", stderr);
-    return 2;
-  }
-  if (isatty(STDIN_FILENO)) open_terminal();
-  keypad_start();
+int terminal_read(void) { return swapped(getchar()); }
 
-  Firmware firmware;
-  firmware_start(&firmware);
-  pass_keys(&firmware);
+void terminal_unread(int byte) { ungetc(swapped(byte), stdin); }
 
-  if (ferror(stdin)) fail();
-  close_panel();
-  return 0;
+bool terminal_pauses_for(int milliseconds) {
+  struct pollfd input = {.fd = STDIN_FILENO, .events = POLLIN};
+  return is_terminal && poll(&input, 1, milliseconds) == 0;
 }

@@ -10,7 +10,7 @@ import unittest
 from subprocess import PIPE, STDOUT
 
 import model
-from harness import CLEAR_SCREEN, CTRL_C, CTRL_D, ENTER, RunningTest
+from harness import CLEAR_SCREEN, CTRL_C, CTRL_D, ENTER, RunningTest, encoded
 from model import CLEAR, PRINT
 
 SCARCE_PRINTER = os.environ["SCARCE_PRINTER"]  # See test/scarce.c.
@@ -106,9 +106,9 @@ class KeypadTest(RunningTest):
         return printer.output.read_line()
 
     def trace_for(self, keys, translations):
-        """Types these keys on a new printer and quits it, and returns all of the trace for them."""
-        printer = self.start_tracing(translations)
-        printer.send(keys + CTRL_D)
+        """Types these keys on a new printer and quits it, and returns the trace and any warnings for them."""
+        printer = self.start_tracing(translations, stderr=STDOUT)
+        printer.send(encoded(keys) + encoded(CTRL_D))
         trace = printer.output.read_to_end()
         self.assert_ends(printer, 0)
         return trace
@@ -122,12 +122,16 @@ class KeypadTest(RunningTest):
                 self.assertEqual([line[7:] for line in lines if line.startswith("label: ")], wanted)
 
     def test_line_endings_follow_the_model_however_the_terminal_translates_them(self):
-        keys = "".join(CLEAR + "1" + "".join(each) for each in itertools.product("\r\n1\0", repeat=4))
+        data = "".join(CLEAR + "1" + "".join(each) for each in itertools.product("\r\n1\0", repeat=4)).encode()
+
+        # The keypad puts back a line ending that cuts an arrow or a character short.
+        data += b"".join(start + bytes(each) for start in [b"\x1b", b"\x1b[", "ㄱ".encode()[:2]]
+                         for each in itertools.product(b"\r\n", repeat=2))
         modeled = model.Printer()
-        wanted = "".join(line + "\n" for key in model.keys_in(keys.encode()) for line in modeled.lines_after(key))
+        wanted = "".join(line + "\n" for key in model.keys_in(data) for line in modeled.lines_after(key))
         for flags in itertools.product([0, termios.ICRNL], [0, termios.INLCR], [0, termios.IGNCR]):
             with self.subTest(flags=flags):
-                self.assertEqual(self.trace_for(keys, sum(flags)), wanted)
+                self.assertEqual(self.trace_for(data, sum(flags)), wanted)
 
     def test_clear_works_when_the_labels_go_to_a_pipe(self):
         printer = self.start(stdin=self.open_terminal())
