@@ -10,6 +10,10 @@ enum { CTRL_C = 3, CTRL_D = 4, CTRL_R = 18, CTRL_U = 21, ESCAPE = 27, DELETE = 1
 enum { BYTE_ORDER_MARK = 0xFEFF };
 enum { ESCAPE_WAIT_MS = 100, KEPT_BYTES = 4 };
 
+// This stands for input that has no key and isn't text, so that nobody would miss it. Unlike
+// DROPPED_TEXT, it's skipped without a warning.
+enum { IGNORED = 0 };
+
 // The letters that the standard two-set layout puts on the keys a to z.
 static const wchar_t plain[] = L"ㅁㅠㅊㅇㄷㄹㅎㅗㅑㅓㅏㅣㅡㅜㅐㅔㅂㄱㄴㅅㅕㅍㅈㅌㅛㅋ";
 static const wchar_t shifted[] = L"ㅁㅠㅊㅇㄸㄹㅎㅗㅑㅓㅏㅣㅡㅜㅒㅖㅃㄲㄴㅆㅕㅍㅉㅌㅛㅋ";
@@ -32,8 +36,7 @@ static const struct {
     {"OM", KEY_PRINT},
 };
 
-// Returns the keypad's key for a character from the terminal. If it has none, this returns NO_KEY,
-// or 0 if the character isn't text, so that nobody would miss it.
+// Returns the keypad's key for a character from the terminal, or else IGNORED or DROPPED_TEXT.
 static uint32_t key_for(wint_t typed) {
   if (typed >= 'a' && typed <= 'z') return plain[typed - 'a'];
   if (typed >= 'A' && typed <= 'Z') return shifted[typed - 'A'];
@@ -44,24 +47,24 @@ static uint32_t key_for(wint_t typed) {
   if (typed == CTRL_U) return KEY_CLEAR;
   if (typed >= ' ' && typed <= '~') return typed;
   if (typed >= L'가' && typed <= L'힣') return typed;
-  if (wcschr(plain, typed) || wcschr(shifted, typed)) return typed;
-  return typed < 0x80 || typed == BYTE_ORDER_MARK ? 0 : NO_KEY;
+  if (typed < ' ' || typed == BYTE_ORDER_MARK) return IGNORED;
+  return wcschr(plain, typed) || wcschr(shifted, typed) ? typed : DROPPED_TEXT;
 }
 
 // Reads a character of UTF-8. Anything beyond ASCII that isn't three bytes long can't be Hangul,
-// and comes back as NO_KEY, as does a stray byte.
+// and comes back as DROPPED_TEXT, as does a stray byte.
 static wint_t read_character(void) {
   int byte = terminal_read();
   if (byte == EOF) return WEOF;
   if (byte < 0x80) return byte;
-  if (byte < 0xE1 || byte > 0xEF) return NO_KEY;
+  if (byte < 0xE1 || byte > 0xEF) return DROPPED_TEXT;
 
   wint_t character = byte & 0x0F;
   for (int i = 0; i < 2; i++) {
     byte = terminal_read();
     if ((byte & 0xC0) != 0x80) {
       terminal_unread(byte);
-      return NO_KEY;
+      return DROPPED_TEXT;
     }
     character = character << 6 | (byte & 0x3F);
   }
@@ -85,7 +88,7 @@ static uint32_t key_for_sequence(const char *bytes) {
   for (size_t i = 0; i < sizeof sequences / sizeof *sequences; i++) {
     if (strcmp(sequences[i].bytes, bytes) == 0) return sequences[i].key;
   }
-  return 0;
+  return IGNORED;
 }
 
 // Adds a byte to a string if there's room. What's cut off is too long to be in `sequences` anyway.
@@ -95,7 +98,7 @@ static void keep(char kept[static KEPT_BYTES + 1], int byte) {
 }
 
 // A terminal sends an arrow or a function key as Escape and then something like "[A". This reads
-// all of that, so that none of it is typed, and returns the keypad's key, or 0 if it has none.
+// all of that, so that none of it is typed, and returns the keypad's key, or else IGNORED.
 static uint32_t read_escape_sequence(void) {
   char kept[KEPT_BYTES + 1] = "";
   int byte = next_byte_of_key();
@@ -109,7 +112,7 @@ static uint32_t read_escape_sequence(void) {
     if ((byte >= '@' && byte <= '~') || byte == '$') return key_for_sequence(kept);
   }
   terminal_unread(byte);
-  return 0;
+  return IGNORED;
 }
 
 bool keypad_read(uint32_t *key) {
@@ -117,6 +120,6 @@ bool keypad_read(uint32_t *key) {
     wint_t typed = next_character();
     if (typed == WEOF || typed == CTRL_C || typed == CTRL_D) return false;
     *key = typed == ESCAPE ? read_escape_sequence() : key_for(typed);
-  } while (*key == 0);
+  } while (*key == IGNORED);
   return true;
 }

@@ -160,7 +160,7 @@ static void warn_of_print(size_t number) {
 static void pass_keys(Firmware *firmware) {
   size_t print_count = 0;  // Unlike label_count, this counts a Print of an empty display.
   for (uint32_t key; keypad_read(&key);) {
-    if (key == NO_KEY) {
+    if (key == DROPPED_TEXT) {
       report_dropped_input();
       continue;
     }

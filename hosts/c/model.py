@@ -23,7 +23,7 @@ NUMBER_PAD = {"\x1bO" + last: key for last, key in zip("jklmnopqrstuvwxyM", "*+,
 EDITS = LEFT + RIGHT + HOME + END + DELETE + REOPEN
 
 # This stands for any character or stray byte that's left out because the keypad has no key for it.
-NO_KEY = "½"
+DROPPED_TEXT = "½"
 
 CONSONANTS = "ㄱㄲㄴㄷㄸㄹㅁㅂㅃㅅㅆㅇㅈㅉㅊㅋㅌㅍㅎ"
 VOWELS = "ㅏㅐㅑㅒㅓㅔㅕㅖㅗㅛㅜㅠㅡㅣ"
@@ -65,7 +65,7 @@ def keys_in(data):
     keys |= LAYOUT | NUMBER_PAD | {"\b": BACKSPACE, "\r": PRINT, "\r\n": PRINT}
     keys |= {form: key for key, forms in SEQUENCES.items() for form in forms}
     pieces = re.findall(r"\x1b[\[O]\[?[ -#%-?]*[$@-~]?|\r\n|.", data.decode(errors="replace"), re.DOTALL)
-    return "".join(keys.get(piece, "" if piece.isascii() or piece == "\ufeff" else NO_KEY) for piece in pieces)
+    return "".join(keys.get(piece, "" if piece.isascii() or piece == "\ufeff" else DROPPED_TEXT) for piece in pieces)
 
 
 def warning(print_number):
@@ -101,11 +101,11 @@ class Printer:
         label = self.press(key)
         lines = [warning(self.print_count)] if key == PRINT and self.has_left_out else []
         lines += ["label: " + label] if label else []
-        return lines + (self.trace() if is_traced and key != NO_KEY else [])
+        return lines + (self.trace() if is_traced and key != DROPPED_TEXT else [])
 
     def press(self, key):
         """Returns the label that this key prints, if it prints one."""
-        if key == NO_KEY:
+        if key == DROPPED_TEXT:
             self.has_left_out = True
             return None
         self.has_left_out &= key != CLEAR
@@ -167,7 +167,7 @@ class Printer:
 def drawn_keys(count, seed, *, letters, marks, backspaces, prints, clears, edits, syllables=0, doubles=0,
                keyless=0):
     """Draws keys at random, with a weight for each kind. Half of the letters are vowels."""
-    kinds = [CONSONANTS, VOWELS, MARKS, BACKSPACE, PRINT, CLEAR, EDITS, list(SPELLINGS), DOUBLE, NO_KEY]
+    kinds = [CONSONANTS, VOWELS, MARKS, BACKSPACE, PRINT, CLEAR, EDITS, list(SPELLINGS), DOUBLE, DROPPED_TEXT]
     weights = [letters / 2, letters / 2, marks, backspaces, prints, clears, edits, syllables, doubles, keyless]
     draw = random.Random(seed)
     return "".join(draw.choice(kind) for kind in draw.choices(kinds, weights, k=count))

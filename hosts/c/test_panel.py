@@ -7,7 +7,7 @@ import unittest
 
 import model
 from harness import CLEAR_SCREEN, CTRL_C, CTRL_D, ENTER, RESTORE_CURSOR, SAVE_CURSOR, RunningTest
-from model import BACKSPACE, CLEAR, DOUBLE, HOME, LEFT, NO_KEY, PRINT, REOPEN, RIGHT
+from model import BACKSPACE, CLEAR, DOUBLE, DROPPED_TEXT, HOME, LEFT, PRINT, REOPEN, RIGHT
 
 UNDERLINE, REVERSE, NORMAL = "\x1b[4m", "\x1b[7m", "\x1b[0m"
 
@@ -98,13 +98,13 @@ class PanelTest(RunningTest):
         zeros = "0" * 63
         self.assertEqual(self.type(zeros + "rks"), panel(zeros, "간"))
         self.assertEqual(self.press("k"), panel(zeros, "간", was_full=True, has_left_out=True))
-        self.assertEqual(self.press(NO_KEY + "w"), panel(zeros, "간", was_full=True, has_left_out=True))
+        self.assertEqual(self.press(DROPPED_TEXT + "w"), panel(zeros, "간", was_full=True, has_left_out=True))
         self.assertEqual(self.press(REOPEN), panel(zeros, "간", has_left_out=True))
         self.assertEqual(self.press("w"), panel(zeros, "갅", has_left_out=True))
         self.quit()
 
     def test_it_says_at_once_that_a_character_was_dropped_and_until_clear(self):
-        self.assertEqual(self.type("r" + NO_KEY), panel("", "ㄱ", has_left_out=True))
+        self.assertEqual(self.type("r" + DROPPED_TEXT), panel("", "ㄱ", has_left_out=True))
         self.assertEqual(self.type("k" + ENTER), panel("가", "", 1, "가", has_left_out=True))
         self.assertEqual(self.press(CLEAR), panel("", "", 1, "가"))
         self.assertEqual(self.press("\ufeffr"), panel("", "ㄱ", 1, "가"))
@@ -174,7 +174,7 @@ class PanelTest(RunningTest):
                                 syllables=10, doubles=10, keyless=1)
         printer, label_count, last_label = model.Printer(), 0, ""
         for count, key in enumerate(keys, 1):
-            if key == NO_KEY and printer.has_left_out:
+            if key == DROPPED_TEXT and printer.has_left_out:
                 self.printer.send(key)  # There's nothing new to draw.
                 continue
             if label := printer.press(key):

@@ -49,7 +49,7 @@ class OutputTest(RunningTest):
     def test_labels_are_still_printed_when_nothing_reads_the_warnings(self):
         printer = self.start(stderr=PIPE)
         printer.stderr.close()
-        printer.send("rlacl" + model.NO_KEY + PRINT)
+        printer.send("rlacl" + model.DROPPED_TEXT + PRINT)
         printer.stdin.close()
         self.assertEqual(printer.output.read_line(), "label: 김치")
         self.assert_ends(printer, 0)
