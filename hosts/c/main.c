@@ -32,12 +32,6 @@ static enum { PANEL, LABELS, TRACE } mode;
 static uint32_t *last_label;
 static size_t last_label_size, label_count;
 
-// Some input since the last Clear isn't in the label.
-static bool has_left_out;
-
-// What the firmware last showed. Its text is good until the firmware's next key.
-static Display last_display;
-
 static void close_panel(void) {
   if (mode == PANEL) fputs(CLEAR_SCREEN, stdout);
   fflush(stdout);
@@ -81,7 +75,7 @@ static void put_marked(const Display *display, size_t at, const char *open, cons
 
 // This breaks a long label's row itself, and leaves the last column for the cursor. If the terminal
 // did it, a cursor that belongs at the start of the second row would be left on the first.
-static void draw_panel(const Display *display) {
+static void draw_panel(const Display *display, bool has_left_out) {
   enum { SCREEN_COLUMNS = 80 };
   static const char heading[] = "  Display: ";
   const int margin = sizeof heading - 1;
@@ -119,10 +113,8 @@ static void trace_display(const Display *display) {
   putchar('\n');
 }
 
-void display_show(const Display *display) {
-  last_display = *display;
-  if (display->was_full) has_left_out = true;
-  if (mode == PANEL) draw_panel(display);
+static void output_display(const Display *display, bool has_left_out) {
+  if (mode == PANEL) draw_panel(display, has_left_out);
   if (mode == TRACE) trace_display(display);
   flush_output();
 }
@@ -142,34 +134,55 @@ void print_head_print(const uint32_t *text, size_t size) {
   }
 }
 
-// The panel says so at once. The firmware gets no key, so the trace has no line for it.
-static void report_dropped_input(void) {
-  if (has_left_out) return;
-  has_left_out = true;
-  if (mode == PANEL) draw_panel(&last_display);
-  flush_output();
+// Only the panel warns before the next Print. The firmware got no key, so the trace has no line.
+static void output_warning_at_once(const Display *display) {
+  if (mode == PANEL) output_display(display, true);
 }
 
-// The label is still printed if nothing reads standard error.
-static void warn_of_print(size_t number) {
+// The panel is showing its warning already.
+static void output_warning_of_print(size_t number) {
+  if (mode == PANEL) return;
+
+  // The label is still printed if nothing reads standard error.
   void (*handler)(int) = signal(SIGPIPE, SIG_IGN);
   fprintf(stderr, "printer: some input was left out of Print %zu\n", number);
   signal(SIGPIPE, handler);
 }
 
-static void pass_keys(Firmware *firmware) {
-  size_t print_count = 0;  // Unlike label_count, this counts a Print of an empty display.
+// What the firmware last showed. It's written out once the firmware is done with the key, since it
+// decides whether the panel has the warning. Its text is good until the firmware's next key.
+static Display last_display;
+
+void display_show(const Display *display) { last_display = *display; }
+
+// The warning is due from the first text that's dropped, or key that doesn't fit, until Clear.
+static bool is_warning_due(bool was_due, uint32_t key, const Display *after_key) {
+  if (key == KEY_CLEAR) return false;
+  return was_due || key == DROPPED_TEXT || after_key->was_full;
+}
+
+static void run_firmware(void) {
+  bool has_left_out = false;
+  size_t print_count = 0;  // This counts a Print of an empty display too.
+
+  Firmware firmware;
+  firmware_start(&firmware);
+  output_display(&last_display, has_left_out);
+
   for (uint32_t key; keypad_read(&key);) {
-    if (key == DROPPED_TEXT) {
-      report_dropped_input();
-      continue;
-    }
-    if (key == KEY_CLEAR) has_left_out = false;
     if (key == KEY_PRINT) {
       print_count++;
-      if (has_left_out && mode != PANEL) warn_of_print(print_count);
+      if (has_left_out) output_warning_of_print(print_count);
     }
-    firmware_key(firmware, key);
+    if (key != DROPPED_TEXT) firmware_key(&firmware, key);
+
+    bool had_left_out = has_left_out;
+    has_left_out = is_warning_due(had_left_out, key, &last_display);
+    if (key != DROPPED_TEXT) {
+      output_display(&last_display, has_left_out);
+    } else if (!had_left_out) {
+      output_warning_at_once(&last_display);
+    }
   }
 }
 
@@ -184,10 +197,7 @@ int main(int argc, char **argv) {
   }
   if (!terminal_open()) fail();
 
-  Firmware firmware;
-  firmware_start(&firmware);
-  pass_keys(&firmware);
-
+  run_firmware();
   if (ferror(stdin)) fail();
   close_panel();
   return 0;
