@@ -17,12 +17,13 @@ pub type Label {
   // character is the unfinished one, and it's empty if there is none.
   run_start: Size,
   position: Size,
-  // A key was refused as full, and nothing has been edited, printed or cleared since. What's typed
-  // now belongs with that key, so it mustn't join the block before it.
-  has_refused: Bool,
+  // A label starts refusing when a key doesn't fit, and stops when it's edited, finished or
+  // cleared. Until then it refuses all typing as full. What's typed belongs with the key that
+  // didn't fit, so it mustn't join the block before it.
+  is_refusing: Bool,
 } where run_start <= position <= line.size
   // A label that has room never refuses a key as full.
-  claim if @has_refused { @line.size == 64 }
+  claim if @is_refusing { @line.size == 64 }
   // The run is always laid out as typing would leave it. So its characters are enough to tell where
   // a consonant came from, and Backspace needs no history.
   claim every at in @run_start..@position { is_hangul(@line.text()[at]) }
@@ -36,9 +37,6 @@ pub spec fn Label.before_run(self) -> [Char] { @text()[..@run_start] }
 pub spec fn Label.run(self) -> [Char] { @text()[@run_start..@cursor()] }
 pub spec fn Label.after_cursor(self) -> [Char] { @text()[@cursor()..] }
 
-// Says whether the label refuses all typing as full, until it's edited, printed or cleared.
-pub spec fn Label.is_refusing(self) -> Bool { @has_refused }
-
 // Says whether two labels have the same text, cursor and run.
 pub spec fn Label.has_parts_of(self, other: Label) -> Bool {
   @before_run() == other.before_run()
@@ -48,20 +46,20 @@ pub spec fn Label.has_parts_of(self, other: Label) -> Bool {
 
 // So the claims leave none of a label's state out.
 pub proof fn parts_decide_the_label(a: Label, b: Label) {
-  require a.has_parts_of(b) and a.is_refusing() == b.is_refusing()
+  require a.has_parts_of(b) and a.is_refusing == b.is_refusing
   claim a == b
 }
 
 // Says whether the label has this text and this cursor, with nothing unfinished, and isn't
 // refusing.
 spec fn Label.rests_at(self, text: [Char], cursor: Int) -> Bool {
-  @text() == text and @cursor() == cursor and @run().is_empty() and not @is_refusing()
+  @text() == text and @cursor() == cursor and @run().is_empty() and not @is_refusing
 }
 
 export fn Label.new() -> Label {
   claim result.rests_at([], 0)
 
-  Label { line: Line.new(), run_start: 0, position: 0, has_refused: false }
+  Label { line: Line.new(), run_start: 0, position: 0, is_refusing: false }
 }
 
 // Returns all of the text, including the unfinished character. Read it again after each key.
@@ -88,18 +86,18 @@ export fn Label.unfinished(self) -> Int? {
 // Types a character at the cursor, given as its code point. One of the keypad's 33 letters goes
 // into a syllable, and any other character goes in as finished text. A control character, or a
 // number that isn't a character, is a bad key, and changes nothing. A key that would make 65
-// characters is refused as full, and so is all typing after it, until the label is edited, finished
-// or cleared. The text and the cursor then stay as they were.
+// characters is refused as full, and leaves the text and the cursor as they were. The label is then
+// refusing: it does the same with all typing, until it's edited, finished or cleared.
 export fn Label.press(edit self, key: u32) fails LabelRefusal {
   spec run = (old self).run()
   spec is_joining = is_letter_key(key) and run.last() is some(last) and joins(last, key)
 
   claim if key < 0x20 or 0x7F <= key <= 0x9F or 0xD800 <= key <= 0xDFFF or key > 0x10FFFF {
     fails :bad_key and self == old self
-  } else if (old self).is_refusing() or ((old self).text().size == 64 and not is_joining) {
-    fails :full and @has_parts_of(old self) and @is_refusing()
+  } else if (old self).is_refusing or ((old self).text().size == 64 and not is_joining) {
+    fails :full and @has_parts_of(old self) and @is_refusing
   } else {
-    succeeds and not @is_refusing()
+    succeeds and not @is_refusing
   }
 
   claim @after_cursor() == (old self).after_cursor()
@@ -126,10 +124,10 @@ export fn Label.press(edit self, key: u32) fails LabelRefusal {
 
   character = Char.of(key) else fail :bad_key
   if key is 0..=0x1F | 0x7F..=0x9F { fail :bad_key }
-  if @has_refused { fail :full }
+  if @is_refusing { fail :full }
   if Letter.of(key) is some(letter) { return @type_letter(@block_before(@position), letter) }
 
-  @need_room()
+  @start_refusing_if_full()
   @line.insert(@position, character)
   @move_to(@position + 1)
 }
@@ -137,17 +135,17 @@ export fn Label.press(edit self, key: u32) fails LabelRefusal {
 // Swaps the unfinished character's last letter for its partner, such as ㄱ for ㄲ, which lands
 // where it would have if it had been typed instead. It changes nothing if there's no such letter.
 // If the partner would be a 65th character, it's refused as full, and the plain letter stays.
-// As with `press`, one refusal as full makes the label refuse all typing, including Double.
+// As with `press`, that starts the refusing, and a label that's refusing refuses Double too.
 export fn Label.double(edit self) fails LabelRefusal {
   spec run = (old self).run()
   spec keys = keys_of_all(run)
   spec doubled = spelling.doubled_keys(run.last())
   spec needs_room = doubled is some(it) and not is_block(it)
 
-  claim if (old self).is_refusing() or (needs_room and (old self).text().size == 64) {
-    fails :full and @has_parts_of(old self) and @is_refusing()
+  claim if (old self).is_refusing or (needs_room and (old self).text().size == 64) {
+    fails :full and @has_parts_of(old self) and @is_refusing
   } else {
-    succeeds and not @is_refusing()
+    succeeds and not @is_refusing
   }
 
   claim if doubled is none { self == old self }
@@ -165,7 +163,7 @@ export fn Label.double(edit self) fails LabelRefusal {
       and @run().size == run.size + if is_block(it) { 0 } else { 1 }
   }
 
-  if @has_refused { fail :full }
+  if @is_refusing { fail :full }
 
   block = @block_before(@position)
   plain = block.last_letter() else return
@@ -185,7 +183,7 @@ export fn Label.backspace(edit self) {
   spec run = (old self).run()
   spec keys = keys_of_all(run)
 
-  claim @after_cursor() == (old self).after_cursor() and not @is_refusing()
+  claim @after_cursor() == (old self).after_cursor() and not @is_refusing
   claim if old @unfinished() is none {
     @before_run() == before[..max(before.size - 1, 0)] and @run().is_empty()
   } else {
@@ -198,7 +196,7 @@ export fn Label.backspace(edit self) {
       and @run()[..max(@run().size - 1, 0)].is_prefix_of(run)
   }
 
-  @has_refused = false
+  @is_refusing = false
   if @position == 0 { return }
 
   at = @position - 1
@@ -225,17 +223,17 @@ export fn Label.backspace(edit self) {
   proof spelling.keys_of_the_last_two(@run())
 }
 
-// Makes the character before the cursor unfinished again, as a new run. If the keypad can't type
-// that character, or a syllable is unfinished already, it only lets a full label take keys again.
+// Makes the character before the cursor unfinished again, as a new run, unless the keypad can't
+// type that character or a syllable is unfinished already. Either way, it ends any refusing.
 export fn Label.reopen(edit self) {
-  claim @text() == (old self).text() and @cursor() == old @cursor() and not @is_refusing()
+  claim @text() == (old self).text() and @cursor() == old @cursor() and not @is_refusing
   claim if old @unfinished() is none and @cursor() > 0 and is_hangul(@text()[@cursor() - 1]) {
     @run() == [@text()[@cursor() - 1]]
   } else {
     @has_parts_of(old self)
   }
 
-  @has_refused = false
+  @is_refusing = false
   if @position == 0 or @unfinished() is not none { return }
   if Block.of(@text()[@position - 1]) is not none { @run_start = @position - 1 }
 }
@@ -293,11 +291,15 @@ export fn Label.clear(edit self) {
   self = Label.new()
 }
 
-// Types a letter as though this block were the unfinished one.
+// Types a letter as though this block were the unfinished one. `press` passes the one that is, and
+// `double` passes it without its last letter, so that the partner takes that letter's place.
 fn Label.type_letter(edit self, block: Block, letter: Letter) fails LabelRefusal {
   proved require if letter is :vowel(vowel) { vowel.parts is none }
+
+  // The second of these cases is only there for `double`.
   proved require block.symbol() == @run().last()
     or spelling.doubled_keys(@run().last()) == block.keys() + [letter.key()]
+
   claim if succeeds {
     keys_of_all(@run())
       == keys_of_all((old self).run()[..max((old self).run().size - 1, 0)])
@@ -318,7 +320,7 @@ fn Label.type_letter(edit self, block: Block, letter: Letter) fails LabelRefusal
     @line.set(at, shown)
     prove @run()[..run.size - 1] == run[..run.size - 1]
   } else {
-    @need_room()
+    @start_refusing_if_full()
     if finished.symbol() is some(symbol) {
       // The finished block may have lost a letter, but it still suits both of its neighbors.
       prove can_follow(symbol, shown)
@@ -336,10 +338,10 @@ fn Label.type_letter(edit self, block: Block, letter: Letter) fails LabelRefusal
   proof spelling.keys_of_the_last_two(@run()[..run.size])
 }
 
-// Refuses the key if there's no room for one more character, and remembers that.
-fn Label.need_room(edit self) fails LabelRefusal {
+// If there's no room for one more character, this refuses the key, and all typing after it.
+fn Label.start_refusing_if_full(edit self) fails LabelRefusal {
   if not @line.is_full() { return }
-  @has_refused = true
+  @is_refusing = true
   fail :full
 }
 
@@ -356,5 +358,5 @@ fn Label.block_before(self, end: Int) -> Block {
 fn Label.move_to(edit self, position: Int) {
   proved require 0 <= position <= @line.size
 
-  self = Label { line: @line, run_start: position, position, has_refused: false }
+  self = Label { line: @line, run_start: position, position, is_refusing: false }
 }

@@ -276,7 +276,7 @@ test "a full label refuses double only if the partner needs a place of its own" 
   var label = label_of(zeros(63) + each("", "⇤") + each("ㅊㅣㅈ", "ㄷㅡㄹㄱ", "ㄱㅜㅔ", "ㅗㅐ"))
   before = copy label
   expect label.double() fails :full
-  expect label == Label { ..before, has_refused: true }
+  expect label == Label { ..before, is_refusing: true }
 }
 
 test "the keys of a syllable that didn't fit leave the one before it alone" {
@@ -333,9 +333,9 @@ test "every syllable can be typed with the plain letters and double" {
 
 // Returns false if the key is refused as full.
 fn pass_to_model(edit editor: Editor, key: Char) -> Bool {
-  if editor.was_full and not editing_keys.has(key) { return false }
+  if editor.is_refusing and not editing_keys.has(key) { return false }
   fits = try_on_model(edit editor, key)
-  editor.was_full = not fits
+  editor.is_refusing = not fits
   fits
 }
 
@@ -366,7 +366,7 @@ fn pass_to_both(edit label: Label, edit editor: Editor, key: Char) {
     label.pass(key)
   } else {
     expect label.pass(key) fails :full
-    expect label == Label { ..before, has_refused: true }
+    expect label == Label { ..before, is_refusing: true }
   }
 
   expect label.shown() == editor.shown()
@@ -393,7 +393,7 @@ test "any three keys do what the model does, after one that didn't fit" {
   var label = label_of(zeros(63)), editor = Editor { before: zeros(63).char_list() }
   start = each("ㄱㅗㅃ", "⇤ㄱㅜㅔ²", "ㄱㅜㄱ1", "⇤국ㄱ", "국⇤1")
   for key in start.chars { pass_to_both(edit label, edit editor, key) }
-  expect editor.was_full
+  expect editor.is_refusing
 
   keys = editing_keys + "ㄱㅏ²1".char_list()
   for _ in 0..3 {

@@ -91,8 +91,8 @@ pub data Editor {
   before: List<Char> = [],
   run: List<Char> = [],
   after: List<Char> = [],
-  // The last key was refused as full.
-  was_full: Bool = false,
+  // A key didn't fit, and no editing key has come since.
+  is_refusing: Bool = false,
 }
 
 // Returns false if the character doesn't fit.

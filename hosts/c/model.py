@@ -78,7 +78,7 @@ class Printer:
         self.keys = ""  # The keys of the unfinished block.
         self.history = []  # What those two were before each letter of the run.
         self.after = ""  # What's after the cursor.
-        self.was_full = False
+        self.is_refusing = False  # Any key that doesn't end this is refused, so it's also when "full" is shown.
         self.has_left_out = False
         self.print_count = 0
 
@@ -94,7 +94,7 @@ class Printer:
         """Returns the lines that the trace has for the last key, after any label."""
         building = f"[{self.building}]" if self.building else ""
         after = "|" + self.after if self.after else ""
-        return ["full"] * self.was_full + ["display: " + self.text + building + after]
+        return ["full"] * self.is_refusing + ["display: " + self.text + building + after]
 
     def lines_after(self, key, is_traced=True):
         """Presses a key, and returns what's written without the panel, to either stream."""
@@ -110,12 +110,12 @@ class Printer:
             return None
         self.has_left_out &= key != CLEAR
         self.print_count += key == PRINT
-        if self.was_full and key not in BACKSPACE + EDITS + PRINT + CLEAR:
+        if self.is_refusing and key not in BACKSPACE + EDITS + PRINT + CLEAR:
             return None
         before = self.text, self.keys, self.history
         self.obey(key)
-        self.was_full = len(self.whole) > 64
-        if self.was_full:
+        self.is_refusing = len(self.whole) > 64
+        if self.is_refusing:
             self.text, self.keys, self.history = before
             self.has_left_out = True
         return self.whole if key == PRINT and self.whole else None

@@ -180,7 +180,7 @@ class PanelTest(RunningTest):
             if label := printer.press(key):
                 label_count, last_label = label_count + 1, label
             wanted = panel(printer.text, printer.building, label_count, last_label,
-                           after=printer.after, was_full=printer.was_full, has_left_out=printer.has_left_out)
+                           after=printer.after, was_full=printer.is_refusing, has_left_out=printer.has_left_out)
             self.assertEqual(self.press(ENTER if key == PRINT else key), wanted, f"at key {count}")
         self.quit()
 
