@@ -24,13 +24,13 @@ fn Screen.shown(self) -> Text {
   if @composer.building() is some(building) { "{@text}[{building}]" } else { @text }
 }
 
-// In keys, < stands for Backspace and ! for Print.
+// In keys, ⌫ stands for Backspace and ⎙ for Print, as in the other tests.
 fn typed(keys: Str) -> Text {
   var screen = Screen {}
   for key in keys.chars {
     match key {
-      '<' => screen.backspace()
-      '!' => screen.finish()
+      '⌫' => screen.backspace()
+      '⎙' => screen.finish()
       else => screen.press(key)
     }
   }
@@ -94,36 +94,36 @@ test "a key that isn't a letter changes nothing" {
 
 test "backspace takes a syllable apart a letter at a time" {
   for count, expected in ["[괅]", "[괄]", "[과]", "[고]", "[ㄱ]", "", ""] {
-    expect typed("ㄱㅗㅏㄹㄱ" + "<".repeat(count)) == expected
+    expect typed("ㄱㅗㅏㄹㄱ" + "⌫".repeat(count)) == expected
   }
 
-  expect typed("ㅡㅣ<") == "[ㅡ]"
+  expect typed("ㅡㅣ⌫") == "[ㅡ]"
 }
 
 test "backspace takes all of a letter that has its own key" {
-  expect typed("ㅂㅗㄲ<") == "[보]"
-  expect typed("ㄲ<") == ""
-  expect typed("ㄱㅐ<") == "[ㄱ]"
+  expect typed("ㅂㅗㄲ⌫") == "[보]"
+  expect typed("ㄲ⌫") == ""
+  expect typed("ㄱㅐ⌫") == "[ㄱ]"
 }
 
 test "typing goes on after a backspace" {
-  expect typed("ㄷㅏㄹㅁ<ㄱ") == "[닭]"
-  expect typed("ㄱㅗㅏ<ㅣ") == "[괴]"
-  expect typed("ㄷㅏㄹㄱㅣ<") == "달[ㄱ]"
-  expect typed("ㄷㅏㄹㄱㅣ<ㅑㄹ") == "달[걀]"
+  expect typed("ㄷㅏㄹㅁ⌫ㄱ") == "[닭]"
+  expect typed("ㄱㅗㅏ⌫ㅣ") == "[괴]"
+  expect typed("ㄷㅏㄹㄱㅣ⌫") == "달[ㄱ]"
+  expect typed("ㄷㅏㄹㄱㅣ⌫ㅑㄹ") == "달[걀]"
 }
 
 test "backspace leaves finished text to the caller" {
-  expect typed("ㄷㅏㄹㄱㅣ<<") == "달"
-  expect typed("ㄷㅏㄹㄱㅣ<<<") == ""
-  expect typed("ㄷㅏㄹㄱㅣ<<ㅏ") == "달[ㅏ]"
+  expect typed("ㄷㅏㄹㄱㅣ⌫⌫") == "달"
+  expect typed("ㄷㅏㄹㄱㅣ⌫⌫⌫") == ""
+  expect typed("ㄷㅏㄹㄱㅣ⌫⌫ㅏ") == "달[ㅏ]"
 }
 
 test "finishing hands over what's shown, once" {
-  expect typed("!") == ""
-  expect typed("ㄱㅣㅁㅊ!") == "김ㅊ"
-  expect typed("ㄷㅏㄹㄱ!!") == "닭"
-  expect typed("ㄷㅏㄹㄱ!ㅣ") == "닭[ㅣ]"
+  expect typed("⎙") == ""
+  expect typed("ㄱㅣㅁㅊ⎙") == "김ㅊ"
+  expect typed("ㄷㅏㄹㄱ⎙⎙") == "닭"
+  expect typed("ㄷㅏㄹㄱ⎙ㅣ") == "닭[ㅣ]"
 }
 
 const letter_keys = "ㄱㄲㄴㄷㄸㄹㅁㅂㅃㅅㅆㅇㅈㅉㅊㅋㅌㅍㅎㅏㅐㅑㅒㅓㅔㅕㅖㅗㅛㅜㅠㅡㅣ".char_list()
@@ -191,5 +191,5 @@ test "typing a letter at a time gives the same blocks as seeing them all" (
 ) {
   keys = indexes.map(index => letter_keys[index])
   expected = model.lay_out(keys).map(block => "{block.symbol}").join("")
-  expect typed(keys.map(key => "{key}").join("") + "!") == expected
+  expect typed(keys.map(key => "{key}").join("") + "⎙") == expected
 }

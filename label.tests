@@ -11,8 +11,7 @@ fn Label.shown(self) -> Text {
   shown
 }
 
-// These signs stand for keys: ⌫ is Backspace, ⌦ is Delete, ← and → are Left and Right, ⇤ and ⇥ are
-// Home and End, ↺ is Reopen, ² is Double, ⎙ is Print and ⌧ is Clear.
+// The top of model.tests says which key each sign stands for.
 fn Label.pass(edit self, key: Char) {
   match key {
     '⌫' => @backspace()
@@ -331,38 +330,9 @@ test "every syllable can be typed with the plain letters and double" {
   expect plain_keys.size == 26
 }
 
-// Returns false if the key is refused as full.
-fn pass_to_model(edit editor: Editor, key: Char) -> Bool {
-  if editor.is_refusing and not editing_keys.has(key) { return false }
-  fits = try_on_model(edit editor, key)
-  editor.is_refusing = not fits
-  fits
-}
-
-const editing_keys = "⌫⌦←→⇤⇥↺⎙⌧".char_list()
-
-// Returns false if the key doesn't fit.
-fn try_on_model(edit editor: Editor, key: Char) -> Bool {
-  match key {
-    '⌫' => editor.backspace()
-    '⌦' => editor.delete()
-    '←' => editor.move(-1)
-    '→' => editor.move(1)
-    '⇤' => editor.move(-64)
-    '⇥' => editor.move(64)
-    '↺' => editor.reopen()
-    '²' => return editor.double()
-    '⎙' => editor.end_run()
-    '⌧' => editor = Editor {}
-    else => return editor.press(key)
-  }
-
-  true
-}
-
 fn pass_to_both(edit label: Label, edit editor: Editor, key: Char) {
   before = copy label
-  if pass_to_model(edit editor, key) {
+  if editor.pass(key) {
     label.pass(key)
   } else {
     expect label.pass(key) fails :full
@@ -395,7 +365,7 @@ test "any three keys do what the model does, after one that didn't fit" {
   for key in start.chars { pass_to_both(edit label, edit editor, key) }
   expect editor.is_refusing
 
-  keys = editing_keys + "ㄱㅏ²1".char_list()
+  keys = model.editing_keys + "ㄱㅏ²1".char_list()
   for _ in 0..3 {
     pass_to_both(edit label, edit editor, keys[each(0..keys.size)])
   }

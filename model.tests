@@ -1,5 +1,11 @@
-// A slow, plain typist and label to compare the library with. They share no code or tables with it,
-// and work differently: they see all of the keys at once, so they never have to move a consonant.
+// Slow, plain models to compare the library with. They share no code or tables with it, and work
+// differently: they see all of the keys at once, so they never have to move a consonant.
+//
+// `Typist` models a composer and the text that it finishes, for hangul.tests. `Editor` models a
+// whole label, including when it refuses a key, for label.tests.
+//
+// In all of the tests, these signs stand for keys: ⌫ is Backspace, ⌦ is Delete, ← and → are Left
+// and Right, ⇤ and ⇥ are Home and End, ↺ is Reopen, ² is Double, ⎙ is Print and ⌧ is Clear.
 
 import unicode
 
@@ -61,6 +67,18 @@ fn longest(parts: [List<Char>], keys: [Char]) -> Int? {
   parts.find_last_where(part => keys.first_items(part.size) == part)
 }
 
+// Returns the keys that type this character, or nothing if the keypad can't.
+pub fn keys_for(symbol: Char) -> List<Char> {
+  if initials.has([symbol]) { return [symbol] }
+  if symbol is 'ㅏ'..='ㅣ' { return vowels[Int(symbol) - 0x314F] }
+  if symbol is not '가'..='힣' { return [] }
+
+  jamo = unicode.nfd("{symbol}").char_list().map(each => Int(each))
+  var keys = initials[jamo[0] - 0x1100] + vowels[jamo[1] - 0x1161]
+  if jamo.size == 3 { keys += finals[jamo[2] - 0x11A8] }
+  keys
+}
+
 fn char(code: Int) -> Char { Char.of(u32(code)) else panic("not a character") }
 
 // The finished text, and the keys of the unfinished block.
@@ -91,12 +109,36 @@ pub data Editor {
   before: List<Char> = [],
   run: List<Char> = [],
   after: List<Char> = [],
-  // A key didn't fit, and no editing key has come since.
   is_refusing: Bool = false,
 }
 
+pub const editing_keys = "⌫⌦←→⇤⇥↺⎙⌧".char_list()
+
+// Returns false if the key is refused as full. Once one is, so is all typing, until an editing key.
+pub fn Editor.pass(edit self, key: Char) -> Bool {
+  if @is_refusing and not editing_keys.has(key) { return false }
+
+  var fits = true
+  match key {
+    '⌫' => @backspace()
+    '⌦' => @delete()
+    '←' => @move(-1)
+    '→' => @move(1)
+    '⇤' => @move(-64)
+    '⇥' => @move(64)
+    '↺' => @reopen()
+    '²' => fits = @double()
+    '⎙' => @end_run()
+    '⌧' => self = Editor {}
+    else => fits = @press(key)
+  }
+
+  @is_refusing = not fits
+  fits
+}
+
 // Returns false if the character doesn't fit.
-pub fn Editor.press(edit self, key: Char) -> Bool {
+fn Editor.press(edit self, key: Char) -> Bool {
   var next = copy self
   if initials.has([key]) or vowels.has([key]) {
     next.run.push(key)
@@ -110,12 +152,12 @@ pub fn Editor.press(edit self, key: Char) -> Bool {
   true
 }
 
-pub fn Editor.backspace(edit self) {
+fn Editor.backspace(edit self) {
   if @run.pop() is none { _ = @before.pop() }
 }
 
 // Returns false if the partner doesn't fit.
-pub fn Editor.double(edit self) -> Bool {
+fn Editor.double(edit self) -> Bool {
   last = @run.last() else return true
   at = "ㄱㄷㅂㅅㅈㅐㅔ".char_list().find(last) else return true
   var next = copy self
@@ -125,26 +167,14 @@ pub fn Editor.double(edit self) -> Bool {
   true
 }
 
-pub fn Editor.reopen(edit self) {
+fn Editor.reopen(edit self) {
   if not @run.is_empty() { return }
   @run = keys_for(@before.last() else return)
   if not @run.is_empty() { _ = @before.pop() }
 }
 
-// Returns the keys that type this character, or nothing if the keypad can't.
-pub fn keys_for(symbol: Char) -> List<Char> {
-  if initials.has([symbol]) { return [symbol] }
-  if symbol is 'ㅏ'..='ㅣ' { return vowels[Int(symbol) - 0x314F] }
-  if symbol is not '가'..='힣' { return [] }
-
-  jamo = unicode.nfd("{symbol}").char_list().map(each => Int(each))
-  var keys = initials[jamo[0] - 0x1100] + vowels[jamo[1] - 0x1161]
-  if jamo.size == 3 { keys += finals[jamo[2] - 0x11A8] }
-  keys
-}
-
 // Moves the cursor by up to this many characters, to the left if it's negative.
-pub fn Editor.move(edit self, steps: Int) {
+fn Editor.move(edit self, steps: Int) {
   @end_run()
   for _ in 0..steps.abs() {
     if steps < 0 and @before.pop() is some(passed) { @after.insert(0, passed) }
@@ -152,17 +182,17 @@ pub fn Editor.move(edit self, steps: Int) {
   }
 }
 
-pub fn Editor.delete(edit self) {
+fn Editor.delete(edit self) {
   @end_run()
   if not @after.is_empty() { _ = @after.remove(0) }
 }
 
-pub fn Editor.end_run(edit self) {
+fn Editor.end_run(edit self) {
   @before += symbols(@run)
   @run.clear()
 }
 
-pub fn Editor.text(self) -> List<Char> { @before + symbols(@run) + @after }
+fn Editor.text(self) -> List<Char> { @before + symbols(@run) + @after }
 
 // Returns the text, with the unfinished block in brackets, and | for a cursor that text follows.
 pub fn Editor.shown(self) -> Text {
