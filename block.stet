@@ -124,7 +124,8 @@ pub fn Block.without_last_letter(self) -> Block {
   }
 }
 
-// So a lone letter that's doubled never belongs in the block before it.
+// Proves that if a partner such as ㄲ can join a block, its plain letter can too. So a lone letter
+// that's doubled never belongs in the block before it.
 pub proof fn partner_joins_only_where_plain_does(shown: Char, key: Int) {
   require spelling.is_hangul(shown)
   claim if spelling.partner_key(key) is some(partner) and spelling.joins(shown, partner) {

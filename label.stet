@@ -44,7 +44,8 @@ pub spec fn Label.has_parts_of(self, other: Label) -> Bool {
     and @after_cursor() == other.after_cursor()
 }
 
-// So the claims leave none of a label's state out.
+// Proves that two labels are equal if they have the same text, cursor and run, and both or neither
+// are refusing. So claims about those leave none of a label's state out.
 pub proof fn parts_decide_the_label(a: Label, b: Label) {
   require a.has_parts_of(b) and a.is_refusing == b.is_refusing
   claim a == b

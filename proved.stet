@@ -1,5 +1,6 @@
 // What a typist can rely on over several keys. Each law is a function that calls the real exports,
-// and is only here for its claims.
+// and is only here for its claims. Its name begins with whose law it is, a label's or a composer's.
+// A law that returns a Bool returns whether it holds, and claims that it always does.
 
 import ./block { partner_joins_only_where_plain_does }
 import ./hangul { Composer, Label }
@@ -11,14 +12,16 @@ import ./spelling {
 // Otherwise a law could hold by panicking.
 must not panic
 
-// A letter and a Backspace leave all of a label's state as it was, so no later key can tell. This
-// returns whether the letter was accepted.
-pub fn letter_leaves_no_trace(edit label: Label, key: u32) -> Bool {
+// ---- The laws of a label ----
+
+// A letter and a Backspace leave all of a label's state as it was, so no later key can tell. If the
+// letter is refused, this fails as `press` did, and the text, cursor and run are as they were.
+pub fn label_backspace_undoes_a_letter(edit label: Label, key: u32) {
   proved require spelling.is_letter_key(key)
-  claim if result { label == old label } else { label.has_parts_of(old label) }
+  claim if succeeds { label == old label } else { label.has_parts_of(old label) }
 
   spec run = label.run()
-  label.press(key) catch _ { return false }
+  label.press(key)
 
   // Backspace will remove a block only if the letter added one.
   spec typed = label.run()
@@ -39,12 +42,11 @@ pub fn letter_leaves_no_trace(edit label: Label, key: u32) -> Bool {
   proof keys_decide_the_character(label.run().last(), run.last())
   prove label.run() == run
   proof parts_decide_the_label(label, old label)
-  true
 }
 
 // A keypad loses nothing by having no Shift. Wherever a partner's own key fits, its plain letter
 // and Double leave all of a label's state just as that key does, so no later key can tell.
-pub fn double_stands_in_for_shift(label: Label, plain: u32, partner: u32) -> Bool {
+pub fn label_double_stands_in_for_shift(label: Label, plain: u32, partner: u32) -> Bool {
   proved require spelling.partner_key(plain) == Int(partner)
   claim result
 
@@ -97,15 +99,16 @@ pub fn double_stands_in_for_shift(label: Label, plain: u32, partner: u32) -> Boo
 pub type Typing = press(u32) | double
 
 // Once a key doesn't fit, no amount of typing changes the label's text, cursor or run. This returns
-// whether the first key was refused as full.
-pub fn typing_stops_once_a_key_does_not_fit(
+// why the first key was refused, if it was.
+pub fn label_keeps_its_text_once_a_key_does_not_fit(
   edit label: Label,
   first: Typing,
   later: [Typing],
-) -> Bool {
-  claim if result { label.has_parts_of(old label) }
+) -> LabelRefusal? {
+  claim if result is some(:full) { label.has_parts_of(old label) }
 
-  if refusal_of(edit label, first) is not some(:full) { return false }
+  refusal = refusal_of(edit label, first)
+  if refusal is not some(:full) { return refusal }
 
   spec refused = label
   for key in later {
@@ -114,9 +117,10 @@ pub fn typing_stops_once_a_key_does_not_fit(
     _ = refusal_of(edit label, key)
   }
 
-  true
+  refusal
 }
 
+// Types one key, and returns why it was refused, if it was.
 fn refusal_of(edit label: Label, typing: Typing) -> LabelRefusal? {
   match typing {
     :press(key) => label.press(key) catch refusal { return refusal }
@@ -126,8 +130,11 @@ fn refusal_of(edit label: Label, typing: Typing) -> LabelRefusal? {
   none
 }
 
-// A wrong letter that joined the block is undone by one Backspace.
-pub fn press_then_backspace(edit composer: Composer, key: u32) -> Bool {
+// ---- The laws of a composer ----
+
+// If a letter finished nothing, one Backspace brings back what was shown before it. A key that's
+// refused leaves that as it was.
+pub fn composer_backspace_undoes_a_joined_letter(edit composer: Composer, key: u32) -> Bool {
   claim result
 
   shown = composer.building()
@@ -141,7 +148,11 @@ pub fn press_then_backspace(edit composer: Composer, key: u32) -> Bool {
 
 // Any syllable can be typed after anything, and what was on the screen stays as it was, even if the
 // syllable's first consonant joins it for a moment. This returns the text that was finished.
-pub fn type_syllable(edit composer: Composer, syllable: Char, keys: [u32]) -> List<Char> {
+pub fn composer_types_any_syllable(
+  edit composer: Composer,
+  syllable: Char,
+  keys: [u32],
+) -> List<Char> {
   proved require is_syllable(syllable) and keys.map(key => Int(key)) == keys_of(syllable)
   claim succeeds and composer.building() == syllable
   claim succeeds and result == if (old composer).building() is some(shown) { [shown] } else { [] }
@@ -158,6 +169,7 @@ pub fn type_syllable(edit composer: Composer, syllable: Char, keys: [u32]) -> Li
   text
 }
 
+// Types a syllable's first two keys, and returns the text that they finished.
 fn begin_syllable(edit composer: Composer, consonant: u32, vowel: u32) -> List<Char> {
   proved require is_consonant_key(consonant) and is_vowel_key(vowel)
   claim succeeds and keys_of(composer.building()) == [Int(consonant), Int(vowel)]
@@ -172,6 +184,7 @@ fn begin_syllable(edit composer: Composer, consonant: u32, vowel: u32) -> List<C
   text
 }
 
+// Types one of a syllable's later keys, and returns what it finished, which is always nothing.
 fn continue_syllable(edit composer: Composer, syllable: Char, at: Int, key: u32) -> Char? {
   spec keys = keys_of(syllable)
 

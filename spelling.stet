@@ -95,7 +95,8 @@ pub spec fn doubled_keys(shown: Char?) -> [Int]? {
   keys[..keys.size - 1] + [partner]
 }
 
-// So a claim about a character's keys says exactly which character it is.
+// Proves that no two characters are typed by the same keys. So a claim about a character's keys
+// says exactly which character it is.
 pub proof fn keys_decide_the_character(a: Char?, b: Char?) {
   claim if keys_of(a) == keys_of(b) { a == b }
 }
