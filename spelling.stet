@@ -1,6 +1,11 @@
 // Says which keys type each character, for the library's claims. It works backward from the code
 // points that the caller sees, and has to stay independent of the tables in letters.stet.
 
+// Unicode orders the syllables by initial, then by vowel and then by final.
+const first_syllable = 0xAC00
+const per_vowel = 28  // A syllable has no final, or one of 27.
+const per_initial = 21 * per_vowel
+
 pub spec fn is_consonant_key(key: Int) -> Bool {
   any n in 0..19 { initial_keys(n) == [key] }
 }
@@ -19,7 +24,7 @@ pub spec fn is_hangul(c: Char) -> Bool {
 }
 
 pub spec fn has_final(shown: Char?) -> Bool {
-  shown is some(c) and '가' <= c <= '힣' and (Int(c) - 0xAC00) % 28 != 0
+  shown is some(c) and '가' <= c <= '힣' and (Int(c) - first_syllable) % per_vowel != 0
 }
 
 // Returns the keys that type this character, in order.
@@ -28,8 +33,10 @@ pub spec fn keys_of(shown: Char?) -> [Int] {
   if 'ㅏ' <= c <= 'ㅣ' { return vowel_keys(Int(c) - 0x314F) }
   if not ('가' <= c <= '힣') { return [Int(c)] }
 
-  n = Int(c) - 0xAC00
-  initial_keys(n / 588) + vowel_keys(n % 588 / 28) + final_keys(n % 28)
+  n = Int(c) - first_syllable
+  initial_keys(n / per_initial)
+    + vowel_keys(n % per_initial / per_vowel)
+    + final_keys(n % per_vowel)
 }
 
 // Says whether these keys type a single character.
@@ -128,26 +135,39 @@ pub proof fn each_start_is_a_block(syllable: Char, count: Int) {
   each_start_is_a_block(one_key_short(syllable), count)
 }
 
-// Returns the syllable that's on the screen before the last of this one's three to five keys.
+// Returns the syllable that's on the screen before the last of this one's three to five keys. That
+// key is the final's if there is one, and otherwise the second half of a compound vowel.
 spec fn one_key_short(syllable: Char) -> Char {
-  n = Int(syllable) - 0xAC00
-  steps_back = if n % 28 == 0 {
-    28 * match n % 588 / 28 {
-      10 | 15 => 2
-      11 | 16 => 3
-      else => 1
-    }
+  n = Int(syllable) - first_syllable
+  vowel = n % per_initial / per_vowel
+  final = n % per_vowel
+  steps_back = if final == 0 {
+    per_vowel * (vowel - first_half_of_vowel(vowel))
   } else {
-    match n % 28 {
-      3 => 2
-      5 | 6 => n % 28 - 4
-      9..=15 => n % 28 - 8
-      18 => 1
-      else => n % 28
-    }
+    final - final_without_last_key(final)
   }
 
   Char.of(u32.wrap(Int(syllable) - steps_back)) else syllable
+}
+
+// Takes and returns a row of `vowel_keys`. It only has to be right for the compounds.
+spec fn first_half_of_vowel(n: Int) -> Int {
+  match n {
+    9..=11 => 8    // ㅘ, ㅙ and ㅚ begin with ㅗ.
+    14..=16 => 13  // ㅝ, ㅞ and ㅟ begin with ㅜ.
+    else => 18     // ㅢ begins with ㅡ.
+  }
+}
+
+// Takes and returns a row of `final_keys`.
+spec fn final_without_last_key(n: Int) -> Int {
+  match n {
+    3 => 1       // ㄳ begins with ㄱ.
+    5 | 6 => 4   // ㄵ and ㄶ begin with ㄴ.
+    9..=15 => 8  // ㄺ to ㅀ begin with ㄹ.
+    18 => 17     // ㅄ begins with ㅂ.
+    else => 0    // A single consonant leaves no final.
+  }
 }
 
 spec fn one(key: Char) -> [Int] { [Int(key)] }
