@@ -33,7 +33,7 @@ Print keeps the text for the next jar, so a list needs a Clear before each name.
 awk '{ print "\025" $0 }' names.txt | out/printer
 ```
 
-If a name doesn't fit, or has a character that the keypad can't type, the printer still prints the rest of it. It also writes `printer: some input was left out of Print N` to standard error, and here N is the name's line number.
+If a name doesn't fit, or has a character that the keypad can't type, the printer leaves that part out, and still prints the label. It also writes `printer: some input was left out of Print N` to standard error, and here N is the name's line number.
 
 ## Keep a label from C
 A *label* keeps up to 64 characters and a cursor, so your firmware only passes it keys and reads back what to show. It takes 288 bytes. The library's code is about 19 KB, and it needs no heap or C library.
@@ -131,7 +131,7 @@ The simulated printer has these limits too:
 - Its Caps Lock acts as Shift, so 김치's keys, as `RLACL`, print `낌치`.
 - A tab in pasted or piped text is Double, so `rnr`, a tab and `3000` print `굮3000`, and not `국3000`.
 - It has no keys for characters such as ½ and ×, or for decomposed syllables. It leaves them out, and warns you.
-- The panel gives that warning as `Some input was left out.` Clear takes it away, even if it's pasted straight after the Print. So give a list of names through a pipe, where the warnings stay.
+- When that happens, or a key doesn't fit, the panel shows `Some input was left out.` But Clear takes that warning away, even if it's pasted straight after the Print. So give a list of names through a pipe, where the warnings stay.
 - It only prints a line when the line ends, so the last one needs its line ending too. The awk command above adds one if it's missing, but it needs lines that end in LF or CR LF.
 - It takes CR, LF and CR LF as one Print each. But some terminals paste CR LF as CR CR, which can't be told from two Enters, and so prints two labels. So does a CR LF that reaches a terminal before the printer has started, if the terminal has already made it into LF LF.
 
