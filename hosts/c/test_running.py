@@ -125,8 +125,9 @@ class KeypadTest(RunningTest):
         data = "".join(CLEAR + "1" + "".join(each) for each in itertools.product("\r\n1\0", repeat=4)).encode()
 
         # The keypad puts back a line ending that cuts an arrow or a character short.
-        data += b"".join(start + bytes(each) for start in [b"\x1b", b"\x1b[", "ㄱ".encode()[:2]]
-                         for each in itertools.product(b"\r\n", repeat=2))
+        for start, endings in itertools.product([b"\x1b", b"\x1b[", "ㄱ".encode()[:2]], [b"\r\n", b"\n\n", b"\n\r"]):
+            data += (CLEAR + "1").encode() + start + endings
+
         modeled = model.Printer()
         wanted = "".join(line + "\n" for key in model.keys_in(data) for line in modeled.lines_after(key))
         for flags in itertools.product([0, termios.ICRNL], [0, termios.INLCR], [0, termios.IGNCR]):
